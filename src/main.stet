@@ -1,16 +1,21 @@
 import cli
 import ./float16
+import ./trick { Root, Trick }
 
-// Describes the invented float.
-data Options {}
+// Estimates the magic constant for a reciprocal root in an invented 16-bit float.
+data Options {
+  root: Root = 2,  // approximate x^(-1/ROOT)
+}
 
-Options is cli.Cli
+Options is cli.Cli { root as "ROOT" }
 
 fn main() -> u8 {
-  _ = cli.read<Options>("prospector") catch e { return cli.report(e) }
+  options = cli.read<Options>("prospector") catch e { return cli.report(e) }
+  trick = Trick { root: options.root }
   Console.print(
     "Float     1 sign, 4 exponent and {float16.mantissa_bits} mantissa bits, bias {float16.bias}"
   )
 
+  Console.print("Estimate  0x{trick.estimate().hex(4)}")
   0
 }

@@ -1,0 +1,39 @@
+// The bit trick for x^(-1/root), and the accurate root that it's measured against.
+import ./float16
+
+pub type Root = Int where it >= 1, "must be 1 or more"
+
+// The distance from the accurate answer, as a share of that answer. It may be infinite, but it's
+// never NaN, so any two can be compared.
+pub type RelativeError = F64 where it >= 0.0
+
+// A mantissa m stands in for log2(1 + m), and is up to 0.0861 too small. Adding half of that makes
+// the largest miss as small as it can be.
+const log_correction = 0.0430357
+
+pub data Trick { root: Root }
+
+// Returns the bits of the trick's answer for the float with these bits.
+pub fn Trick.apply(self, magic: u16, input: u16) -> u16 {
+  // It wraps as a 16-bit register would, so a wild constant gives negative numbers and NaNs.
+  magic -% u16(Int(input) / @root)
+}
+
+// Returns the constant that theory suggests. The bits of x are about
+// octave * (log2(x) + bias - log_correction). Put that into log2(y) = -log2(x) / root, and the bits
+// of y come out as this constant, less the bits of x over the root.
+pub fn Trick.estimate(self) -> u16 {
+  bits_of_one = F64(float16.octave) * (F64(float16.bias) - log_correction)
+  estimate = (1.0 + 1.0 / F64(@root)) * bits_of_one
+  u16(estimate.round().to_int() else panic("the estimate is finite"))
+}
+
+// Works in F64, whose mantissa is 41 bits longer than the invented float's.
+pub fn accurate_root(x: F64, root: Root) -> F64 { x.pow(-1.0 / F64(root)) }
+
+pub fn relative_error(answer: F64, accurate: F64) -> RelativeError {
+  error = ((answer - accurate) / accurate).abs()
+
+  // A NaN is never greater than anything, so it would slip past every test for the worst error.
+  if error.is_nan() { F64.infinity() } else { error }
+}
