@@ -1,5 +1,6 @@
 import cli
 import ./float16
+import ./scorer { Scorer }
 import ./trick { Root, Trick }
 
 // Estimates the magic constant for a reciprocal root in an invented 16-bit float.
@@ -16,6 +17,8 @@ fn main() -> u8 {
     "Float     1 sign, 4 exponent and {float16.mantissa_bits} mantissa bits, bias {float16.bias}"
   )
 
-  Console.print("Estimate  0x{trick.estimate().hex(4)}")
+  :scored(score) = Scorer.new(trick).score(trick.estimate(), F64.infinity())
+    else panic("no error exceeds infinity")
+  Console.print("Estimate  0x{score.magic.hex(4)}  {(100.0 * score.error).to_fixed(4)}%")
   0
 }
