@@ -1,11 +1,15 @@
 import cli
-import ./float16
+import ./report
 import ./scorer { Scorer }
+import ./search { Range, search }
 import ./trick { Root, Trick }
 
-// Estimates the magic constant for a reciprocal root in an invented 16-bit float.
+type Radius = Int where it >= 0, "must be 0 or more"
+
+// Searches for the magic constant that best approximates x^(-1/ROOT) in an invented 16-bit float.
 data Options {
-  root: Root = 2,  // approximate x^(-1/ROOT)
+  root: Root = 2,         // 1 for a reciprocal, 2 (the default) for a square root's, and so on
+  radius: Radius = 2048,  // try the constants within N of the estimate
 }
 
 Options is cli.Cli { root as "ROOT" }
@@ -13,12 +17,8 @@ Options is cli.Cli { root as "ROOT" }
 fn main() -> u8 {
   options = cli.read<Options>("prospector") catch e { return cli.report(e) }
   trick = Trick { root: options.root }
-  Console.print(
-    "Float     1 sign, 4 exponent and {float16.mantissa_bits} mantissa bits, bias {float16.bias}"
-  )
-
-  :scored(score) = Scorer.new(trick).score(trick.estimate(), F64.infinity())
-    else panic("no error exceeds infinity")
-  Console.print("Estimate  0x{score.magic.hex(4)}  {(100.0 * score.error).to_fixed(4)}%")
+  range = Range.around(trick.estimate(), options.radius)
+  findings = search(Scorer.new(trick), range)
+  Console.print(report.summary(trick, range, findings))
   0
 }

@@ -16,3 +16,14 @@ pub fn score(trick: Trick, magic: u16) -> Score {
 
   Score { magic, error: worst, worst_input }
 }
+
+// Of the constants with the least error, this returns the lowest.
+pub fn winner(trick: Trick, low: u16, high: u16) -> Score {
+  var best = score(trick, low)
+  for magic in low..=high {
+    candidate = score(trick, magic)
+    if candidate.error < best.error { best = candidate }
+  }
+
+  best
+}

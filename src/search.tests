@@ -1,0 +1,39 @@
+import ./plain
+import ./trick { Trick }
+
+fn expect_plain_findings(trick: Trick, range: Range) {
+  findings = search(Scorer.new(trick), range)
+  expect findings.winner == plain.winner(trick, range.low, range.high)
+  expect findings.finishers.has(findings.winner) and findings.finishers.has(findings.poorest)
+  for score in findings.finishers {
+    expect score == plain.score(trick, score.magic)
+    expect score.error <= findings.poorest.error
+  }
+}
+
+test "around the estimate, it finds what trying everything finds" {
+  trick = Trick { root: each(1, 2, 3, 10) }
+  expect_plain_findings(trick, Range.around(trick.estimate(), 30))
+}
+
+test "anywhere else, it finds what trying everything finds" {
+  center = each(u16(0), 0x3000, 0x5000, 0x7000, 0xffff)
+  expect_plain_findings(Trick { root: 2 }, Range.around(center, each(0, 1, 6)))
+}
+
+test "when every constant gives a NaN, they tie and the lowest wins" {
+  findings = search(Scorer.new(Trick { root: 2 }), Range { low: 0x9000, high: 0x9008 })
+  expect findings.finishers.size == 9
+  expect findings.winner.magic == 0x9000 and findings.winner.error == F64.infinity()
+}
+
+test "of thousands of candidates, only a few are scored in full" {
+  trick = Trick { root: each(1, 2, 3, 1000) }
+  expect search(Scorer.new(trick), Range.around(trick.estimate(), 2048)).finishers.size < 20
+}
+
+expect coarse_to_fine(Range { low: 10, high: 18 }) == [10, 18, 14, 12, 16, 11, 13, 15, 17]
+
+expect Range.around(100, 5) == Range { low: 95, high: 105 }
+expect Range.around(100, 101) == Range { low: 0, high: 201 }
+expect Range.around(100, Int.max_value()) == Range { low: 0, high: 0xffff }
