@@ -10,13 +10,14 @@ type Radius = Int where it >= 0, "must be 0 or more"
 data Options {
   root: Root = 2,         // 1 for a reciprocal, 2 (the default) for a square root's, and so on
   radius: Radius = 2048,  // try the constants within N of the estimate
+  refine: Bool,           // follow each guess with one step of Newton's method
 }
 
 Options is cli.Cli { root as "ROOT" }
 
 fn main() -> u8 {
   options = cli.read<Options>("prospector") catch e { return cli.report(e) }
-  trick = Trick { root: options.root }
+  trick = Trick { root: options.root, is_refined: options.refine }
   range = Range.around(trick.estimate(), options.radius)
   findings = search(Scorer.new(trick), range)
   Console.print(report.summary(trick, range, findings))

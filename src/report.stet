@@ -5,11 +5,12 @@ import ./search { Findings, Range }
 import ./trick { RelativeError, Trick }
 
 pub fn summary(trick: Trick, range: Range, findings: Findings) -> Text {
+  refinement = if trick.is_refined { ", then one Newton step" } else { "" }
   tried = range.size().with_noun("constant")
   finished = findings.finishers.size.with_commas()
   dropped = (range.size() - findings.finishers.size).with_commas()
   """
-    Target    x^(-1/{trick.root}), guessed as magic - bits(x) / {trick.root}
+    Target    x^(-1/{trick.root}), guessed as magic - bits(x) / {trick.root}{refinement}
     Float     1 sign, 4 exponent and {mantissa_bits} mantissa bits, bias {bias}
     Inputs    all {normal_count.with_commas()} positive normals
     Range     {hex(range.low)} to {hex(range.high)}, around the estimate {hex(trick.estimate())}

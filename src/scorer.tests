@@ -3,7 +3,7 @@ import ./plain
 const no_limit = F64.infinity()
 
 test "a full score matches the plain version's, for good constants and wild ones" {
-  trick = Trick { root: each(1, 2, 3, 100) }
+  trick = Trick { root: each(1, 2, 3, 100), is_refined: each(false, true) }
   magic = each(trick.estimate(), trick.estimate() - 700, 0, 0xffff)
   expect Scorer.new(trick).score(magic, no_limit) == :scored(plain.score(trick, magic))
 }

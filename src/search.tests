@@ -12,7 +12,7 @@ fn expect_plain_findings(trick: Trick, range: Range) {
 }
 
 test "around the estimate, it finds what trying everything finds" {
-  trick = Trick { root: each(1, 2, 3, 10) }
+  trick = Trick { root: each(1, 2, 3, 10), is_refined: each(false, true) }
   expect_plain_findings(trick, Range.around(trick.estimate(), 30))
 }
 
@@ -28,7 +28,7 @@ test "when every constant gives a NaN, they tie and the lowest wins" {
 }
 
 test "of thousands of candidates, only a few are scored in full" {
-  trick = Trick { root: each(1, 2, 3, 1000) }
+  trick = Trick { root: each(1, 2, 3, 1000), is_refined: each(false, true) }
   expect search(Scorer.new(trick), Range.around(trick.estimate(), 2048)).finishers.size < 20
 }
 

@@ -11,12 +11,21 @@ pub type RelativeError = F64 where it >= 0.0
 // the largest miss as small as it can be.
 const log_correction = 0.0430357
 
-pub data Trick { root: Root }
+pub data Trick { root: Root, is_refined: Bool = false }
 
 // Returns the bits of the trick's answer for the float with these bits.
 pub fn Trick.apply(self, magic: u16, input: u16) -> u16 {
   // It wraps as a 16-bit register would, so a wild constant gives negative numbers and NaNs.
-  magic -% u16(Int(input) / @root)
+  guess = magic -% u16(Int(input) / @root)
+  if @is_refined { newton_step(guess, input, @root) } else { guess }
+}
+
+// Takes one step of Newton's method toward y^-root = x. Like a fused multiply-add, it works in more
+// precision and rounds to the invented float only at the end.
+fn newton_step(guess: u16, input: u16, root: Root) -> u16 {
+  x = float16.decode(input)
+  y = float16.decode(guess)
+  float16.encode(y + y * (1.0 - x * y.powi(root)) / F64(root))
 }
 
 // Returns the constant that theory suggests. The bits of x are about

@@ -26,6 +26,19 @@ test "the guess is the constant, less the input's bits over the root" {
   expect Trick { root: 2 }.apply(0, 2) == 0xffff
 }
 
+test "a Newton step follows the textbook's formulas" {
+  // y * (2 - x * y), and y * (1.5 - 0.5 * x * y * y)
+  expect decode(newton_step(encode(0.25), encode(3.0), 1)) == 0.3125
+  expect decode(newton_step(encode(0.75), encode(2.0), 2)) == 0.703125
+}
+
+test "refining cuts the estimate's error to under 1%" (position: u16) {
+  trick = Trick { root: each(1, 2, 3, 4), is_refined: true }
+  input = first_normal + position % u16(float16.normal_count)
+  answer = decode(trick.apply(trick.estimate(), input))
+  expect relative_error(answer, accurate_root(decode(input), trick.root)) < 0.01
+}
+
 // Worked out by hand, as (1 + 1/root) * 2048 * 7.9569643.
 expect Trick { root: 1 }.estimate() == 32_592
 expect Trick { root: 2 }.estimate() == 24_444
