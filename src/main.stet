@@ -6,7 +6,8 @@ import ./trick { Root, Trick }
 
 type Radius = Int where it >= 0, "must be 0 or more"
 
-// Searches for the magic constant that best approximates x^(-1/ROOT) in an invented 16-bit float.
+// Searches for the magic constant that best approximates x^(-1/ROOT) in an invented 16-bit float,
+// and lights two disco balls with the best and the poorest that it scored.
 data Options {
   root: Root = 2,         // 1 for a reciprocal, 2 (the default) for a square root's, and so on
   radius: Radius = 2048,  // try the constants within N of the estimate
@@ -21,5 +22,6 @@ fn main() -> u8 {
   range = Range.around(trick.estimate(), options.radius)
   findings = search(Scorer.new(trick), range)
   Console.print(report.summary(trick, range, findings))
+  Console.print("\n{report.balls(trick, findings)}")
   0
 }

@@ -1,20 +1,32 @@
 // These tests run the real main on a simulated machine.
 import server/scenarios { CommandResult, run_command }
+import ./ball
 
 fn with_tool(scene: fn()) { scenarios.run(main, autostart: false, scene) }
 
+const default_output: [u8] = embed "../test/default.out"
+
+// Returns the rows of one ball from the program's output.
+fn printed_ball(output: Str, first_column: Int) -> List<Text> {
+  first_row = output.lines().find("") else panic("a blank line comes before the balls")
+  output.lines()[first_row + 1..][..ball.height].map(line => {
+    Text(line.pad_end(first_column + ball.width)[first_column..][..ball.width])
+  })
+}
+
 test "by default, it searches for a reciprocal square root" with scenarios {
-  expected = """
-    Target    x^(-1/2), guessed as magic - bits(x) / 2
-    Float     1 sign, 4 exponent and 11 mantissa bits, bias 8
-    Inputs    all 28,672 positive normals
-    Range     0x577c to 0x677c, around the estimate 0x5f7c
-    Tried     4,097 constants: 4 fully scored, 4,093 dropped
-    Winner    0x5f76, worst error 3.4306% at x = 0.010066986083984375
-    Poorest   0x577c, worst error 51.6382% at x = 0.014617919921875
-    """
   with_tool(() => {
-    expect run_command("") == CommandResult { stdout: "{expected}\n" }
+    expect run_command("") == CommandResult { stdout: default_output.utf8_lossy() }
+  })
+}
+
+test "the winner lights the left ball, and the poorest the right" with scenarios {
+  trick = Trick { root: 3, is_refined: true }
+  with_tool(() => {
+    output = run_command("3 --refine").stdout
+    expect output.contains("Winner    0x54cd") and output.contains("Poorest   0x4ce0")
+    expect printed_ball(output, 0) == ball.draw(input => trick.apply(0x54cd, input))
+    expect printed_ball(output, ball.width + 1) == ball.draw(input => trick.apply(0x4ce0, input))
   })
 }
 

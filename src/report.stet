@@ -1,4 +1,5 @@
-// Puts a search's findings into words.
+// Puts a search's findings into words and pictures.
+import ./ball
 import ./float16 { bias, decode, mantissa_bits, normal_count }
 import ./scorer { Score }
 import ./search { Findings, Range }
@@ -18,6 +19,19 @@ pub fn summary(trick: Trick, range: Range, findings: Findings) -> Text {
     Winner    {describe(findings.winner)}
     Poorest   {describe(findings.poorest)}
     """
+}
+
+// Draws the winner's ball on the left, and the poorest's on the right.
+pub fn balls(trick: Trick, findings: Findings) -> Text {
+  left = captioned_ball(trick, "winner", findings.winner.magic)
+  right = captioned_ball(trick, "poorest", findings.poorest.magic)
+  List.filled_by(left.size, row => Text("{left[row]} {right[row]}".trim_end())).join("\n")
+}
+
+fn captioned_ball(trick: Trick, title: Str, magic: u16) -> List<Text> {
+  caption = "{title} {hex(magic)}"
+  centered = caption.pad_start((ball.width + caption.size) / 2).pad_end(ball.width)
+  ball.draw(input => trick.apply(magic, input)) + ["", centered]
 }
 
 fn describe(score: Score) -> Text {

@@ -1,0 +1,123 @@
+// Draws a disco ball in text.
+//
+// The ball is a unit sphere at the origin, with x to the right, y up and z toward the viewer. A
+// lamp's light falls off as the reciprocal root of the squared distance from it, so a root of 1
+// gives the inverse-square law. The caller supplies that root.
+import math { pi }
+import ./float16
+
+pub const width = 39
+pub const height = 20
+
+// A character is about twice as tall as it's wide.
+const columns_per_radius = 16.0
+const rows_per_radius = 8.0
+
+// The chain takes the rows above the ball.
+const chain_rows = 2
+const rows_per_band = 2
+const band_count = 8
+const tiles_at_equator = 8.0
+
+const center_column = width / 2
+const center_row = chain_rows + band_count * rows_per_band / 2
+
+// From dark to bright.
+const tile_shades = ".:-=+*#%@"
+const spot_shades = "  .+*"
+
+// The share of the wall that catches a tile's reflection.
+const spot_density = 0.13
+
+// For light that came out negative or NaN.
+const nonsense = '?'
+
+data Vector { x: F64, y: F64, z: F64 }
+
+const lamp = Vector { x: -1.1, y: 1.2, z: 1.9 }
+
+// At this squared distance the lamp's light has a strength of 1, whatever the root.
+const unit_distance_squared = 4.0
+
+// Bands count from the top, and a band's tiles from its left edge.
+data Tile { band: Int, position: Int }
+
+// Returns `height` rows of `width` characters. `reciprocal_root` takes and returns a float's bits.
+pub fn draw(reciprocal_root: fn(u16) -> u16) -> List<Text> {
+  List.filled_by(height, row => {
+    var line = ""
+    for column in 0..width { line.push(draw_cell(column, row, reciprocal_root)) }
+    line
+  })
+}
+
+fn draw_cell(column: Int, row: Int, reciprocal_root: fn(u16) -> u16) -> Ascii {
+  if tile_at(column, row) is some(tile) {
+    is_seam = tile_at(column - 1, row) is some(neighbor) and neighbor != tile
+    if is_seam { ' ' } else { shade(tile.brightness(reciprocal_root), tile_shades) }
+  } else if row < chain_rows and column == center_column {
+    '|'
+  } else if tile_reflected_at(column, row) is some(tile) {
+    shade(tile.brightness(reciprocal_root), spot_shades)
+  } else {
+    ' '
+  }
+}
+
+// A spot on the wall comes from the tile that's halfway to it from the ball's center. Spots keep
+// clear of the ball's sides, where they would blur its outline.
+fn tile_reflected_at(column: Int, row: Int) -> Tile? {
+  if noise(row, column) >= spot_density { return none }
+  if [-2, 2].any(step => tile_at(column + step, row) is not none) { return none }
+  tile_at((column + center_column) / 2, (row + center_row) / 2)
+}
+
+fn tile_at(column: Int, row: Int) -> Tile? {
+  x = F64(column - center_column) / columns_per_radius
+  y = 1.0 - (F64(row - chain_rows) + 0.5) / rows_per_radius
+  if x * x + y * y >= 1.0 { return none }
+  band = (row - chain_rows) / rows_per_band
+  longitude = (x / (1.0 - y * y).sqrt()).acos()
+  position = ((1.0 - longitude / pi) * tiles_in_band(band)).floor()
+  Tile { band, position: position.to_int() else panic("the point is on the ball") }
+}
+
+fn band_height(band: Int) -> F64 { 1.0 - F64(2 * band + 1) / F64(band_count) }
+
+fn band_radius(band: Int) -> F64 { (1.0 - band_height(band).powi(2)).sqrt() }
+
+fn tiles_in_band(band: Int) -> F64 { (tiles_at_equator * band_radius(band)).round() }
+
+// On a unit sphere, this is also the way that the tile faces.
+fn Tile.center(self) -> Vector {
+  longitude = (F64(@position) + 0.5) / tiles_in_band(@band) * pi
+  radius = band_radius(@band)
+  Vector { x: -radius * longitude.cos(), y: band_height(@band), z: radius * longitude.sin() }
+}
+
+fn Tile.brightness(self, reciprocal_root: fn(u16) -> u16) -> F64 {
+  center = @center()
+  to_lamp = Vector { x: lamp.x - center.x, y: lamp.y - center.y, z: lamp.z - center.z }
+  distance_squared = to_lamp.dot(to_lamp)
+  facing = max(center.dot(to_lamp) / distance_squared.sqrt(), 0.0)
+  polish = noise(@band, @position).powi(2)  // No two mirrors are quite alike.
+  reflected = 0.14 + 0.45 * facing + 0.65 * polish
+  falloff = reciprocal_root(float16.encode(distance_squared / unit_distance_squared))
+  reflected * float16.decode(falloff)
+}
+
+fn Vector.dot(self, other: Vector) -> F64 { @x * other.x + @y * other.y + @z * other.z }
+
+// Returns a number from 0 to 1 that looks random, but is the same on every run.
+fn noise(row: Int, column: Int) -> F64 {
+  seed = u32(row * width + column + 1) *% 0x9e37_79b9
+  F64(((seed ^ (seed >> 15)) *% 0x85eb_ca6b) >> 24) / 255.0
+}
+
+// A brightness of 1 or more is as bright as text can show.
+fn shade(brightness: F64, shades: Str) -> Ascii {
+  require shades.size > 0
+
+  if not (brightness >= 0.0) { return nonsense }
+  Ascii(shades[(brightness * F64(shades.size)).to_int_clamped(0, shades.size - 1)])
+}
