@@ -41,6 +41,8 @@ pub fn Trick.estimate(self) -> u16 {
 pub fn accurate_root(x: F64, root: Root) -> F64 { x.pow(-1.0 / F64(root)) }
 
 pub fn relative_error(answer: F64, accurate: F64) -> RelativeError {
+  claim if not answer.is_finite() { result == F64.infinity() }
+
   error = ((answer - accurate) / accurate).abs()
 
   // A NaN is never greater than anything, so it would slip past every test for the worst error.
