@@ -61,3 +61,8 @@ test "an answer that isn't finite has an infinite error" {
   answer = each(F64.nan(), F64.infinity(), -F64.infinity())
   expect relative_error(answer, 4.0) == F64.infinity()
 }
+
+// The proofs take for granted that the trick returns.
+test "the trick answers for any constant and any bits" (trick: Trick, magic: u16, input: u16) {
+  _ = trick.apply(magic, input)
+}
