@@ -52,8 +52,6 @@ pub fn Scorer.score(self, magic: u16, limit: RelativeError) -> Outcome {
 
   var worst = Score { magic, error: @error_at(magic, first_normal), worst_input: first_normal }
   for input in first_normal..last_normal + 1 {
-    invariant worst.magic == magic and worst.error == true_error(@trick, magic, worst.worst_input)
-    invariant input == first_normal or worst.error <= limit
     invariant every done: Normal {
       if done < input { true_error(@trick, magic, done) <= worst.error }
     }

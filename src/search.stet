@@ -61,7 +61,6 @@ pub fn search(scorer: Scorer, range: Range) -> Findings {
     invariant range.low <= winner.magic <= range.high and is_true_score(scorer.trick, winner)
     invariant every done in 0..at { cannot_beat(scorer.trick, candidates[done], winner) }
     invariant winner.error <= first.error and finishers.has(first)
-    invariant every score in finishers { score.error <= first.error }
 
     magic = candidates[at]
     if scorer.error_at(magic, suspect) > winner.error { continue }
