@@ -21,6 +21,9 @@ pub const first_normal: u16 = 0x0800
 pub const last_normal: u16 = 0x77ff
 pub const normal_count = Int(last_normal - first_normal) + 1
 
+// The bits of a positive normal.
+pub type Normal = u16 where first_normal <= it <= last_normal
+
 const smallest_normal = 1.0 / 128.0
 const subnormal_step = smallest_normal / F64(octave)
 
@@ -44,12 +47,25 @@ pub fn decode(bits: u16) -> F64 {
   if bits >= sign_bit { -magnitude } else { magnitude }
 }
 
+// Returns the mantissa with the leading 1 that all but the subnormals have.
+pub fn significand(bits: u16) -> Int {
+  mantissa = Int(bits) % octave
+  if (bits & ~sign_bit) < first_normal { mantissa } else { octave + mantissa }
+}
+
 // Returns the bits of the nearest float. A tie goes to the even mantissa, and a number that rounds
 // to 128 or more becomes infinity.
 pub fn encode(number: F64) -> u16 {
   if number.is_nan() { return nan_bits }
   sign: u16 = u16(number.bits() >> 48) & sign_bit
   sign | encode_magnitude(number.abs())
+}
+
+// Returns the most that `encode` can change a number whose magnitude is at most this.
+pub fn max_rounding(magnitude: F64) -> F64 {
+  if not (magnitude <= decode(last_normal)) { return F64.infinity() }
+  power_of_two = F64.from_bits(max(magnitude, smallest_normal).bits() >> 52 << 52)
+  power_of_two / F64(2 * octave)
 }
 
 fn encode_magnitude(magnitude: F64) -> u16 {

@@ -42,3 +42,14 @@ test "numbers far outside the range become zero or infinity" {
   expect encode(1e-300) == 0x0000 and encode(-1e-300) == 0x8000
   expect encode(1e300) == 0x7800 and encode(-1e300) == 0xf800
 }
+
+test "the most that rounding can change a number is half the gap to the next float" {
+  for bits in u16(0)..last_normal {
+    expect max_rounding(decode(bits)) == (decode(bits + 1) - decode(bits)) / 2.0
+  }
+
+  expect max_rounding(127.99) == F64.infinity() and max_rounding(F64.nan()) == F64.infinity()
+}
+
+expect significand(encode(-3.0)) == 3072
+expect significand(first_normal) == 2048 and significand(first_normal - 1) == 2047

@@ -1,4 +1,5 @@
 // The slow and obvious versions, which keep no table and drop nothing.
+import random
 import ./float16 { decode }
 import ./scorer { Score }
 import ./trick { Trick }
@@ -26,4 +27,14 @@ pub fn winner(trick: Trick, low: u16, high: u16) -> Score {
   }
 
   best
+}
+
+// Generated roots are mostly tiny or huge, and generated constants mostly wild. This picks a root
+// of any number of bits, and more often than not a constant that's close to its estimate.
+pub fn any_trick_and_magic(seed: u64) -> (Trick, u16) {
+  var rng = random.new(seed)
+  bits = 1 + rng.below(if rng.below(4) == 0 { 62 } else { 13 })
+  trick = Trick { root: 1 + rng.below(1 << bits), is_refined: rng.below(2) == 0 }
+  spread = [16, 256, 4096, 65_536, 65_536][rng.below(5)]
+  (trick, u16.wrap(trick.estimate() + rng.below(spread) - spread / 2))
 }

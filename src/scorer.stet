@@ -1,9 +1,11 @@
-// Finds a constant's worst error, by trying it on every positive normal.
-import ./float16 { decode, first_normal, last_normal, normal_count }
+// Finds a constant's worst error over every positive normal.
+//
+// It bisects the inputs, and passes over each part whose bound shows that it can't hold the worst.
+// Bounds only choose the inputs to measure. Every error that's returned is against the accurate
+// root.
+import ./bounds { Curve, Point, Run }
+import ./float16 { Normal, decode, last_normal }
 import ./trick { RelativeError, Trick, accurate_root, relative_error }
-
-// The bits of a positive normal.
-pub type Normal = u16 where first_normal <= it <= last_normal
 
 pub data Score { magic: u16, error: RelativeError, worst_input: Normal }
 
@@ -20,46 +22,91 @@ pub spec fn is_true_score(trick: Trick, score: Score) -> Bool {
     and every input: Normal { true_error(trick, score.magic, input) <= score.error }
 }
 
-// The accurate roots are slow, and the same for every constant, so they're worked out once.
-pub type Scorer { pub readonly trick: Trick, accurate_roots: List<F64> }
-  where accurate_roots.size == normal_count
-  claim every input: Normal {
-    identical(@accurate_roots[input - first_normal], accurate_root(decode(input), @trick.root))
-  }
+pub type Scorer { pub readonly trick: Trick }
 
 pub fn Scorer.new(trick: Trick) -> Scorer {
   claim result.trick == trick
 
-  accurate_roots =
-    List.filled_by(normal_count, i => accurate_root(decode(u16(first_normal + i)), trick.root))
-
-  Scorer { trick, accurate_roots }
+  Scorer { trick }
 }
 
 pub fn Scorer.error_at(self, magic: u16, input: Normal) -> RelativeError {
   claim result == true_error(@trick, magic, input)
 
-  relative_error(decode(@trick.apply(magic, input)), @accurate_roots[input - first_normal])
+  relative_error(decode(@trick.apply(magic, input)), accurate_root(decode(input), @trick.root))
 }
 
-// Gives up at the first input whose error exceeds the limit. Merely equaling it isn't enough, since
-// the constant might then win a tie.
+// Gives up once it finds an input whose error exceeds the limit. Merely equaling it isn't enough,
+// since the constant might then win a tie.
 pub fn Scorer.score(self, magic: u16, limit: RelativeError) -> Outcome {
-  claim match result {
+  tested claim match result {
     :scored(score) => score.magic == magic and is_true_score(@trick, score) and score.error <= limit
     :dropped_at(input) => true_error(@trick, magic, input) > limit
   }
 
-  var worst = Score { magic, error: @error_at(magic, first_normal), worst_input: first_normal }
-  for input in first_normal..last_normal + 1 {
-    invariant every done: Normal {
-      if done < input { true_error(@trick, magic, done) <= worst.error }
-    }
+  curve = Curve { trick: @trick, magic }
+  landmarks = curve.landmarks()
+  var trial = Trial { curve, limit, worst: Score { magic, error: 0.0, worst_input: last_normal } }
 
-    error = @error_at(magic, input)
-    if error > limit { return :dropped_at(input) }
-    if error > worst.error { worst = Score { magic, error, worst_input: input } }
+  // The higher the worst error so far, the more is passed over, so the likeliest run goes first.
+  likeliest = landmarks.find_max_by(run => run.error) else panic("the first run is a landmark")
+  trial.try_run(landmarks[likeliest])
+  for at, run in landmarks {
+    if at > 0 { trial.try_between_runs(landmarks[at - 1], run) }
+    if at != likeliest { trial.try_run(run) }
   }
 
-  :scored(worst)
+  if trial.is_dropped() { :dropped_at(trial.worst.worst_input) } else { :scored(trial.worst) }
+}
+
+// One constant's scoring, partway through.
+type Trial { curve: Curve, limit: RelativeError, worst: Score }
+
+fn Trial.is_dropped(self) -> Bool { @worst.error > @limit }
+
+// Says whether an error this large, at this input, would take the worst one's place.
+fn Trial.would_replace(self, error: F64, input: u16) -> Bool {
+  (error > @worst.error or (error == @worst.error and input < @worst.worst_input))
+    and not @is_dropped()
+}
+
+fn Trial.try_between_runs(edit self, left: Run, right: Run) {
+  if right.quotient - left.quotient < 2 { return }
+  if not @would_replace(@curve.bound_over_runs(left, right), left.last) { return }
+  middle = @curve.run((left.quotient + right.quotient) / 2)
+  @try_run(middle)
+  if right.error > left.error {
+    @try_between_runs(middle, right)
+    @try_between_runs(left, middle)
+  } else {
+    @try_between_runs(left, middle)
+    @try_between_runs(middle, right)
+  }
+}
+
+fn Trial.try_run(edit self, run: Run) {
+  if not @would_replace(@curve.bound_over_runs(run, run), run.first) { return }
+  first = @curve.point(run, run.first)
+  @try_point(first)
+  if run.last == run.first { return }
+  last = @curve.point(run, run.last)
+  @try_point(last)
+  @try_between_points(run, first, last)
+}
+
+fn Trial.try_between_points(edit self, run: Run, left: Point, right: Point) {
+  if right.input - left.input < 2 { return }
+  if not @would_replace(@curve.bound_over_points(left, right), left.input) { return }
+  middle = @curve.point(run, (left.input + right.input) / 2)
+  @try_point(middle)
+  @try_between_points(run, left, middle)
+  @try_between_points(run, middle, right)
+}
+
+fn Trial.try_point(edit self, point: Point) {
+  if not @would_replace(@curve.bound_over_points(point, point), point.input) { return }
+  error = relative_error(point.answer, accurate_root(decode(point.input), @curve.trick.root))
+  if @would_replace(error, point.input) {
+    @worst = Score { magic: @curve.magic, error, worst_input: point.input }
+  }
 }

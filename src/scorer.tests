@@ -20,3 +20,14 @@ test "a constant is dropped only if its error exceeds the limit" {
   expect scorer.score(0x5f00, full.error) == :scored(full)
   expect scorer.score(0x5f00, full.error.nextafter(0.0)) == :dropped_at(full.worst_input)
 }
+
+test "a full score matches the plain version's, for any root and constant" (seed: u64) {
+  (trick, magic) = plain.any_trick_and_magic(seed)
+  expect Scorer.new(trick).score(magic, no_limit) == :scored(plain.score(trick, magic))
+}
+
+test "a full score matches where the step turns negative guesses into positive answers" {
+  trick = Trick { root: each(2, 4, 100), is_refined: true }
+  magic = trick.estimate() + 0x8000 + each(u16(0), 0x80, 0x400, 0x800)
+  expect Scorer.new(trick).score(magic, no_limit) == :scored(plain.score(trick, magic))
+}

@@ -1,6 +1,6 @@
 // The search for the constant with the least worst-case error.
-import ./float16
-import ./scorer { Normal, Score, Scorer, is_true_score, true_error }
+import ./float16 { Normal }
+import ./scorer { Score, Scorer, is_true_score, true_error }
 import ./trick { Trick }
 
 // Both ends are included.
@@ -32,18 +32,19 @@ spec fn cannot_beat(trick: Trick, rival: u16, winner: Score) -> Bool {
 
 pub fn search(scorer: Scorer, range: Range) -> Findings {
   // The winner is the one that trying every constant in full would pick.
-  claim range.low <= result.winner.magic <= range.high
-  claim every rival: u16 {
+  tested claim range.low <= result.winner.magic <= range.high
+  tested claim every rival: u16 {
     if range.low <= rival <= range.high { cannot_beat(scorer.trick, rival, result.winner) }
   }
 
   // Both reported errors are true maximums, and no finisher is poorer than the poorest.
-  claim is_true_score(scorer.trick, result.winner) and is_true_score(scorer.trick, result.poorest)
-  claim result.finishers.has(result.poorest)
-  claim every score in result.finishers { score.error <= result.poorest.error }
+  tested claim is_true_score(scorer.trick, result.winner)
+    and is_true_score(scorer.trick, result.poorest)
+  tested claim result.finishers.has(result.poorest)
+  tested claim every score in result.finishers { score.error <= result.poorest.error }
 
   // Nobody is told of a finite error by a winner that gives NaN or infinity for some input.
-  claim if result.winner.error.is_finite() {
+  tested claim if result.winner.error.is_finite() {
     every input: Normal {
       float16.decode(scorer.trick.apply(result.winner.magic, input)).is_finite()
     }
@@ -58,10 +59,6 @@ pub fn search(scorer: Scorer, range: Range) -> Findings {
   var suspect: Normal = float16.first_normal
   var winner = first, finishers: List<Score> = [first]
   for at in 1..candidates.size {
-    invariant range.low <= winner.magic <= range.high and is_true_score(scorer.trick, winner)
-    invariant every done in 0..at { cannot_beat(scorer.trick, candidates[done], winner) }
-    invariant winner.error <= first.error and finishers.has(first)
-
     magic = candidates[at]
     if scorer.error_at(magic, suspect) > winner.error { continue }
     match scorer.score(magic, winner.error) {

@@ -15,17 +15,23 @@ pub data Trick { root: Root, is_refined: Bool = false }
 
 // Returns the bits of the trick's answer for the float with these bits.
 pub fn Trick.apply(self, magic: u16, input: u16) -> u16 {
-  // It wraps as a 16-bit register would, so a wild constant gives negative numbers and NaNs.
-  guess = magic -% u16(Int(input) / @root)
+  guess = @guess(magic, input)
   if @is_refined { newton_step(guess, input, @root) } else { guess }
 }
+
+// It wraps as a 16-bit register would, so a wild constant gives negative numbers and NaNs.
+pub fn Trick.guess(self, magic: u16, input: u16) -> u16 { magic -% u16(Int(input) / @root) }
 
 // Takes one step of Newton's method toward y^-root = x. Like a fused multiply-add, it works in more
 // precision and rounds to the invented float only at the end.
 fn newton_step(guess: u16, input: u16, root: Root) -> u16 {
-  x = float16.decode(input)
   y = float16.decode(guess)
-  float16.encode(y + y * (1.0 - x * y.powi(root)) / F64(root))
+  float16.encode(unrounded_step(y, y.powi(root), float16.decode(input), root))
+}
+
+// `power` is y^root, which inputs with the same guess can share.
+pub fn unrounded_step(y: F64, power: F64, x: F64, root: Root) -> F64 {
+  y + y * (1.0 - x * power) / F64(root)
 }
 
 // Returns the constant that theory suggests. The bits of x are about

@@ -1,0 +1,118 @@
+// Upper bounds on one constant's error, over many inputs at once.
+//
+// Inputs with the same quotient, bits / root, share a guess, and make up a run. Call a guess over
+// the accurate root its ratio. The bounds rest on three facts:
+// 1. Before it's rounded, an answer's error depends only on the ratio. So over a span of ratios,
+//    it's greatest at an end. `bound_over_runs` has the one exception.
+// 2. In a run, the ratio rises from the first input to the last, and the answer moves one way.
+// 3. While neither the input's exponent nor the guess's changes, the ratio's logarithm is concave
+//    from run to run, with its peak where their significands are equal.
+// So if the runs are cut at each new exponent and each peak, a piece's ends bound its middle.
+import ./float16 { Normal, decode, encode, first_normal, last_normal, octave, significand }
+import ./trick { Trick, accurate_root, unrounded_step }
+
+// The errors of one constant.
+pub data Curve { trick: Trick, magic: u16 }
+
+// An input's scale is about x^(1/root), so an answer with no error times its scale is about 1.
+pub data Run {
+  quotient: Int,
+  first: Normal,
+  last: Normal,
+  guess: F64,
+  power: F64,  // guess^root, if the trick is refined
+  first_scale: F64,
+  last_scale: F64,
+  error: F64,  // roughly the larger of the two ends' errors, before their answers are rounded
+}
+
+pub data Point { input: Normal, answer: F64, scale: F64 }
+
+// Lists the runs at the cuts, from the first run on. It stops at the last, or else at one with an
+// infinite error, since no input after that can be the first with the worst error.
+pub fn Curve.landmarks(self) -> List<Run> {
+  var runs = List<Run>(), quotient = Int(first_normal) / @trick.root
+  loop {
+    run = @run(quotient)
+    runs.push(run)
+    if run.last == last_normal or run.error == F64.infinity() { return runs }
+    quotient += max(@runs_to_next_cut(run), 1)
+  }
+}
+
+// A run that spans two exponents gets 0 or less, so it's cut off from both of its neighbors.
+fn Curve.runs_to_next_cut(self, run: Run) -> Int {
+  root = @trick.root
+  guess = @magic -% u16(run.quotient)
+  to_octave_end = (run.quotient * root + 1).round_up(octave) / root - 1 - run.quotient
+  to_either_exponent = min(to_octave_end, Int(guess) % octave)
+
+  // With each run, the guess's significand falls by 1, and the input's rises by the root.
+  gap = significand(guess) - significand(run.last)
+  if gap > 0 and to_either_exponent > 0 {
+    min(to_either_exponent, gap / (root + 1))
+  } else {
+    to_either_exponent
+  }
+}
+
+pub fn Curve.run(self, quotient: Int) -> Run {
+  start = quotient * @trick.root
+  first: Normal = u16(max(start, Int(first_normal)))
+  last: Normal = u16(min(start + @trick.root - 1, Int(last_normal)))
+  guess = decode(@magic -% u16(quotient))
+  power = if @trick.is_refined { guess.powi(@trick.root) } else { 0.0 }
+  first_scale = @scale(first)
+  last_scale = @scale(last)
+  error = max(
+    rough_error(@unrounded(guess, power, first), first_scale),
+    rough_error(@unrounded(guess, power, last), last_scale),
+  )
+
+  Run { quotient, first, last, guess, power, first_scale, last_scale, error }
+}
+
+// The input has to be in the run.
+pub fn Curve.point(self, run: Run, input: Normal) -> Point {
+  unrounded = @unrounded(run.guess, run.power, input)
+  answer = if @trick.is_refined { decode(encode(unrounded)) } else { unrounded }
+  Point { input, answer, scale: @scale(input) }
+}
+
+// Covers both runs and those between them, where there mustn't be a cut.
+pub fn Curve.bound_over_runs(self, left: Run, right: Run) -> F64 {
+  at_ends = max(left.error, right.error)
+  if not @trick.is_refined { return @padded(at_ends) }
+
+  // For an even root, a ratio of -1 is left as it is by the step, and its error of 2 is a peak.
+  is_negative = left.guess < 0.0
+  error = @padded(if is_negative and @trick.root % 2 == 0 { max(at_ends, 2.0) } else { at_ends })
+
+  // From a positive guess, the step never lands above the accurate root.
+  largest_share = if is_negative { error + 1.0 } else { max(error - 1.0, 1.0) }
+  rounding = float16.max_rounding(@padded(largest_share) / left.first_scale)
+  error + rounding * right.last_scale
+}
+
+// Covers both points and those between them, which have to be in one run.
+pub fn Curve.bound_over_points(self, left: Point, right: Point) -> F64 {
+  with_left = max(rough_error(left.answer, left.scale), rough_error(left.answer, right.scale))
+  with_right = max(rough_error(right.answer, left.scale), rough_error(right.answer, right.scale))
+  @padded(max(with_left, with_right))
+}
+
+fn Curve.unrounded(self, guess: F64, power: F64, input: Normal) -> F64 {
+  if @trick.is_refined { unrounded_step(guess, power, decode(input), @trick.root) } else { guess }
+}
+
+fn Curve.scale(self, input: Normal) -> F64 { 1.0 / accurate_root(decode(input), @trick.root) }
+
+// Allows for the rounding of 64-bit floats.
+fn Curve.padded(self, rough: F64) -> F64 {
+  rough + (1.0 + rough) * (1e-7 / F64(@trick.root) + 1e-14)
+}
+
+fn rough_error(answer: F64, scale: F64) -> F64 {
+  error = (answer * scale - 1.0).abs()
+  if error.is_nan() { F64.infinity() } else { error }
+}
