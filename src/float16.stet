@@ -12,7 +12,7 @@ pub const bias = 8
 // Adding this to a normal float's bits doubles its value.
 pub const octave = 1 << mantissa_bits
 
-const sign_bit: u16 = 0x8000
+pub const sign_bit: u16 = 0x8000
 const infinity_bits: u16 = 0x7800
 const nan_bits: u16 = 0x7c00
 

@@ -1,17 +1,21 @@
-// The slow and obvious versions, which keep no table and drop nothing.
+// The slow and obvious versions, which take no bounds and skip nothing on trust.
 import random
 import ./float16 { decode }
 import ./scorer { Score }
 import ./trick { Trick }
+
+fn error_at(trick: Trick, magic: u16, input: u16) -> F64 {
+  accurate = decode(input).pow(-1.0 / F64(trick.root))
+  answer = decode(trick.apply(magic, input))
+  if answer.is_finite() { (answer - accurate).abs() / accurate } else { F64.infinity() }
+}
 
 pub fn score(trick: Trick, magic: u16) -> Score {
   var worst = -1.0, worst_input: u16 = 0
   for input in u16(0)..=0xffff {
     x = decode(input)
     if not (1.0 / 128.0 <= x < 128.0) { continue }
-    accurate = x.pow(-1.0 / F64(trick.root))
-    answer = decode(trick.apply(magic, input))
-    error = if answer.is_finite() { (answer - accurate).abs() / accurate } else { F64.infinity() }
+    error = error_at(trick, magic, input)
     if error > worst { (worst, worst_input) = (error, input) }
   }
 
@@ -27,6 +31,38 @@ pub fn winner(trick: Trick, low: u16, high: u16) -> Score {
   }
 
   best
+}
+
+// Lists the range from its low end in long strides, and then fills the gaps.
+pub fn coarse_to_fine(low: u16, high: u16) -> List<u16> {
+  ascending = List.filled_by(Int(high - low) + 1, offset => u16(low + offset))
+  ascending.sorted_by(magic => -(magic - low).trailing_zeros())
+}
+
+// Returns the scores of the constants that are no worse than any before them, from coarse to fine.
+// It tries each constant by itself, on each input in turn, until one drops it.
+pub fn finishers(trick: Trick, low: u16, high: u16) -> List<Score> {
+  var found = List<Score>(), best = F64.infinity(), suspect = float16.first_normal
+  for magic in coarse_to_fine(low, high) {
+    if error_at(trick, magic, suspect) > best { continue }
+    if first_input_over(best, trick, magic) is some(input) {
+      suspect = input
+    } else {
+      finisher = score(trick, magic)
+      best = finisher.error
+      found.push(finisher)
+    }
+  }
+
+  found
+}
+
+fn first_input_over(limit: F64, trick: Trick, magic: u16) -> u16? {
+  for input in float16.first_normal..=float16.last_normal {
+    if error_at(trick, magic, input) > limit { return input }
+  }
+
+  none
 }
 
 // Generated roots are mostly tiny or huge, and generated constants mostly wild. This picks a root

@@ -30,12 +30,6 @@ pub fn Scorer.new(trick: Trick) -> Scorer {
   Scorer { trick }
 }
 
-pub fn Scorer.error_at(self, magic: u16, input: Normal) -> RelativeError {
-  claim result == true_error(@trick, magic, input)
-
-  relative_error(decode(@trick.apply(magic, input)), accurate_root(decode(input), @trick.root))
-}
-
 // Gives up once it finds an input whose error exceeds the limit. Merely equaling it isn't enough,
 // since the constant might then win a tie.
 pub fn Scorer.score(self, magic: u16, limit: RelativeError) -> Outcome {

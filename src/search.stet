@@ -1,6 +1,7 @@
 // The search for the constant with the least worst-case error.
 import ./float16 { Normal }
 import ./scorer { Score, Scorer, is_true_score, true_error }
+import ./survivors { Side, Survivors, Suspect }
 import ./trick { Trick }
 
 // Both ends are included.
@@ -50,37 +51,89 @@ pub fn search(scorer: Scorer, range: Range) -> Findings {
     }
   }
 
-  candidates = coarse_to_fine(range)
-  :scored(first) =
-    scorer.score(candidates[0], F64.infinity()) else panic("no error exceeds infinity")
+  :scored(first) = scorer.score(range.low, F64.infinity()) else panic("no error exceeds infinity")
+  var contest = Contest.new(scorer.trick, first)
 
-  // Similar constants fail on the same inputs, so the one that dropped the last candidate is tried
-  // first on the next. That settles most of them with a single guess.
-  var suspect: Normal = float16.first_normal
-  var winner = first, finishers: List<Score> = [first]
-  for at in 1..candidates.size {
-    magic = candidates[at]
-    if scorer.error_at(magic, suspect) > winner.error { continue }
-    match scorer.score(magic, winner.error) {
-      :dropped_at(input) => suspect = input
-      :scored(score) => {
-        finishers.push(score)
-        if score.error < winner.error or magic < winner.magic { winner = score }
-      }
+  // It goes from the range's low end in long strides, and then fills the gaps with shorter and
+  // shorter ones. In plain order, each constant up to the winner would beat the one before it, and
+  // so would be scored in full.
+  for level in reverse 0..16 {
+    var magic = range.first_at_level(level, range.low)
+    while magic <= range.high and contest.first_survivor_from(magic) is some(survivor) {
+      if survivor == magic { contest.enter(scorer, u16(magic)) }
+      magic = range.first_at_level(level, max(survivor, magic + 1))
     }
   }
 
   // Only the first candidate had no best to keep up with, so no finisher is poorer.
-  Findings { winner, poorest: first, finishers }
+  Findings { winner: contest.winner, poorest: first, finishers: take contest.finishers }
 }
 
-// Lists the range from its low end in long strides, and then fills the gaps with shorter and
-// shorter ones. In plain order, each constant up to the winner would beat the one before it, and so
-// would be scored in full.
-fn coarse_to_fine(range: Range) -> List<u16> {
-  claim result.size == range.size()
-  claim every magic: u16 { result.has(magic) == (range.low <= magic <= range.high) }
+// A level has the constants that are an odd multiple of 2^level above the low end. This returns
+// the first that isn't below `from`, which may be past the high end.
+fn Range.first_at_level(self, level: Int, from: Int) -> Int {
+  require 0 <= level < 16
 
-  ascending = List.filled_by(range.size(), offset => u16(range.low + offset))
-  ascending.sorted_by(magic => -(magic - range.low).trailing_zeros())
+  stride = 1 << level
+  @low + ((((from - @low + stride - 1) >> level) | 1) << level)
+}
+
+// The search, partway through. Similar constants fail on the same inputs, so it keeps a suspect for
+// each side. Those settle most candidates with a single guess.
+type Contest {
+  winner: Score,
+  finishers: List<Score>,
+  survivors: Survivors,
+  for_too_small: Suspect,
+  for_too_large: Suspect,
+}
+
+fn Contest.new(trick: Trick, first: Score) -> Contest {
+  suspect = Suspect.new(trick, first.worst_input)
+  Contest {
+    winner: first,
+    finishers: [first],
+    survivors: Survivors.new(trick),
+    for_too_small: suspect,
+    for_too_large: suspect,
+  }
+}
+
+// Until then, even a constant with answers of the wrong sign might keep up.
+fn Contest.is_narrowing(self) -> Bool { @winner.error < 1.0 }
+
+fn Contest.first_survivor_from(self, magic: Int) -> Int? {
+  if @is_narrowing() { @survivors.first_from(magic) } else { magic }
+}
+
+// Drops the candidate, or else scores it in full.
+fn Contest.enter(edit self, scorer: Scorer, magic: u16) {
+  for suspect in [@for_too_small, @for_too_large] {
+    miss = suspect.miss(scorer.trick, magic)
+    if miss.error > @winner.error { return @drop(magic, miss.side) }
+  }
+
+  match scorer.score(magic, @winner.error) {
+    :dropped_at(input) => {
+      side = @suspect(scorer.trick, magic, input)
+      @drop(magic, side)
+    }
+    :scored(score) => {
+      _ = @suspect(scorer.trick, magic, score.worst_input)
+      @finishers.push(score)
+      if score.error < @winner.error or magic < @winner.magic { @winner = score }
+    }
+  }
+}
+
+// Makes the input the suspect for the side that the constant misses it on, and returns that side.
+fn Contest.suspect(edit self, trick: Trick, magic: u16, input: Normal) -> Side {
+  suspect = Suspect.new(trick, input)
+  side = suspect.miss(trick, magic).side
+  if side is :too_large { @for_too_large = suspect } else { @for_too_small = suspect }
+  side
+}
+
+fn Contest.drop(edit self, magic: u16, side: Side) {
+  if @is_narrowing() { @survivors.drop(magic, side) }
 }

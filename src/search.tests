@@ -32,7 +32,43 @@ test "of thousands of candidates, only a few are scored in full" {
   expect search(Scorer.new(trick), Range.around(trick.estimate(), 2048)).finishers.size < 20
 }
 
-expect coarse_to_fine(Range { low: 10, high: 18 }) == [10, 18, 14, 12, 16, 11, 13, 15, 17]
+fn expect_plain_finishers(trick: Trick, range: Range) {
+  finishers = search(Scorer.new(trick), range).finishers
+  expect finishers == plain.finishers(trick, range.low, range.high)
+}
+
+test "it fully scores the same constants as a search that tries each by itself" {
+  trick = Trick { root: each(2, 7, 100), is_refined: each(false, true) }
+  expect_plain_finishers(trick, Range.around(trick.estimate(), each(2048, 65_535)))
+}
+
+test "it fully scores those same constants for any root and range" (seed: u64, radius: u8) {
+  set_time_limit(120s)
+  (trick, center) = plain.any_trick_and_magic(seed)
+  expect_plain_finishers(trick, Range.around(center, radius / 8))
+}
+
+test "a constant whose guesses are all negative can win, if the step flips them" {
+  trick = Trick { root: 2, is_refined: true }
+  range = Range { low: 0xe000, high: 0xefff }
+  expect search(Scorer.new(trick), range).winner.error < 0.5
+  expect_plain_finishers(trick, range)
+}
+
+expect plain.coarse_to_fine(10, 18) == [10, 18, 14, 12, 16, 11, 13, 15, 17]
+
+test "each level has the constants that the plain order has there" (low: u16, level: u8) {
+  range = Range { low, high: 0xffff }
+  bit = Int(level % 16)
+  var from = Int(low)
+  for magic in plain.coarse_to_fine(low, 0xffff) {
+    if (magic - low).trailing_zeros() != bit { continue }
+    expect range.first_at_level(bit, from) == magic and range.first_at_level(bit, magic) == magic
+    from = Int(magic) + 1
+  }
+
+  expect range.first_at_level(bit, from) > 0xffff
+}
 
 expect Range.around(100, 5) == Range { low: 95, high: 105 }
 expect Range.around(100, 101) == Range { low: 0, high: 201 }
