@@ -42,26 +42,57 @@ const unit_distance_squared = 4.0
 // Bands count from the top, and a band's tiles from its left edge.
 data Tile { band: Int, position: Int }
 
+// What a tile does with the lamp's light. `distance` is the bits whose root the light falls off by.
+data Mirror { distance: u16, reflected: F64 }
+
+// The geometry is the same on every run, so it's worked out at build time. Each cell of the picture
+// is an index into a palette, which has these two symbols, and then each tile's shade and its
+// spot's.
+const fixed_symbols = " |"
+const tiles = list_tiles()
+const mirrors = tiles.map(tile => tile.mirror())
+const cells = List.filled_by(width * height, at => u8(palette_index(at % width, at / width)))
+
 // Returns `height` rows of `width` characters. `reciprocal_root` takes and returns a float's bits.
 pub fn draw(reciprocal_root: fn(u16) -> u16) -> List<Text> {
+  var palette: Text = fixed_symbols
+  for mirror in mirrors {
+    brightness = mirror.reflected * float16.decode(reciprocal_root(mirror.distance))
+    palette.push(shade(brightness, tile_shades))
+    palette.push(shade(brightness, spot_shades))
+  }
+
   List.filled_by(height, row => {
-    var line = ""
-    for column in 0..width { line.push(draw_cell(column, row, reciprocal_root)) }
-    line
+    line = cells[row * width..][..width].map(index => palette[index])
+    line.into_text() else panic("the palette is ASCII")
   })
 }
 
-fn draw_cell(column: Int, row: Int, reciprocal_root: fn(u16) -> u16) -> Ascii {
+fn list_tiles() -> List<Tile> {
+  var found = List<Tile>()
+  for at in 0..width * height {
+    if tile_at(at % width, at / width) is some(tile) { found.push_unique(tile) }
+  }
+
+  found
+}
+
+fn palette_index(column: Int, row: Int) -> Int {
+  (blank, chain) = (0, 1)
   if tile_at(column, row) is some(tile) {
     is_seam = tile_at(column - 1, row) is some(neighbor) and neighbor != tile
-    if is_seam { ' ' } else { shade(tile.brightness(reciprocal_root), tile_shades) }
+    if is_seam { blank } else { tile.shade_index() }
   } else if row < chain_rows and column == center_column {
-    '|'
+    chain
   } else if tile_reflected_at(column, row) is some(tile) {
-    shade(tile.brightness(reciprocal_root), spot_shades)
+    tile.shade_index() + 1
   } else {
-    ' '
+    blank
   }
+}
+
+fn Tile.shade_index(self) -> Int {
+  fixed_symbols.size + 2 * (tiles.find(self) else panic("every tile is listed"))
 }
 
 // A spot on the wall comes from the tile that's halfway to it from the ball's center. Spots keep
@@ -95,15 +126,14 @@ fn Tile.center(self) -> Vector {
   Vector { x: -radius * longitude.cos(), y: band_height(@band), z: radius * longitude.sin() }
 }
 
-fn Tile.brightness(self, reciprocal_root: fn(u16) -> u16) -> F64 {
+fn Tile.mirror(self) -> Mirror {
   center = @center()
   to_lamp = Vector { x: lamp.x - center.x, y: lamp.y - center.y, z: lamp.z - center.z }
   distance_squared = to_lamp.dot(to_lamp)
   facing = max(center.dot(to_lamp) / distance_squared.sqrt(), 0.0)
   polish = noise(@band, @position).powi(2)  // No two mirrors are quite alike.
   reflected = 0.14 + 0.45 * facing + 0.65 * polish
-  falloff = reciprocal_root(float16.encode(distance_squared / unit_distance_squared))
-  reflected * float16.decode(falloff)
+  Mirror { distance: float16.encode(distance_squared / unit_distance_squared), reflected }
 }
 
 fn Vector.dot(self, other: Vector) -> F64 { @x * other.x + @y * other.y + @z * other.z }

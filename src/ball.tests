@@ -1,4 +1,5 @@
 import ./float16 { decode, encode, first_normal, last_normal }
+import ./plain
 import ./trick { Root, accurate_root }
 
 // Draws the ball with the accurate root, scaled by a factor.
@@ -47,4 +48,35 @@ test "a root that's too small dims most tiles, and brightens none" {
 test "light that's negative or NaN shows as nonsense, and not as a shade" {
   picture = scaled_ball(2, each(-1.0, F64.nan()))
   expect tile_levels(picture).is_empty() and picture[center_row].has(nonsense)
+}
+
+// Works out each cell from the geometry, with no tables.
+fn plain_draw(reciprocal_root: fn(u16) -> u16) -> List<Text> {
+  List.filled_by(height, row => {
+    var line = ""
+    for column in 0..width { line.push(plain_cell(column, row, reciprocal_root)) }
+    line
+  })
+}
+
+fn plain_cell(column: Int, row: Int, reciprocal_root: fn(u16) -> u16) -> Ascii {
+  if tile_at(column, row) is some(tile) {
+    is_seam = tile_at(column - 1, row) is some(neighbor) and neighbor != tile
+    if is_seam { ' ' } else { shade(tile.brightness(reciprocal_root), tile_shades) }
+  } else if row < chain_rows and column == center_column {
+    '|'
+  } else if tile_reflected_at(column, row) is some(tile) {
+    shade(tile.brightness(reciprocal_root), spot_shades)
+  } else {
+    ' '
+  }
+}
+
+fn Tile.brightness(self, reciprocal_root: fn(u16) -> u16) -> F64 {
+  @mirror().reflected * decode(reciprocal_root(@mirror().distance))
+}
+
+test "the picture matches the plain version's, for any root and constant" (seed: u64) {
+  (trick, magic) = plain.any_trick_and_magic(seed)
+  expect draw(input => trick.apply(magic, input)) == plain_draw(input => trick.apply(magic, input))
 }
