@@ -9,10 +9,11 @@
 //    from run to run, with its peak where their significands are equal.
 // So if the runs are cut at each new exponent and each peak, a piece's ends bound its middle.
 import ./float16 { Normal, decode, encode, first_normal, last_normal, octave, significand }
-import ./trick { Trick, accurate_root, unrounded_step }
+import ./scales { Scales }
+import ./trick { Trick, unrounded_step }
 
-// The errors of one constant.
-pub data Curve { trick: Trick, magic: u16 }
+// The errors of one constant. The scales have to be for the trick's root.
+pub data Curve { trick: Trick, scales: read Scales, magic: u16 }
 
 // An input's scale is about x^(1/root), so an answer with no error times its scale is about 1.
 pub data Run {
@@ -62,8 +63,8 @@ pub fn Curve.run(self, quotient: Int) -> Run {
   last: Normal = u16(min(start + @trick.root - 1, Int(last_normal)))
   guess = decode(@magic -% u16(quotient))
   power = if @trick.is_refined { guess.powi(@trick.root) } else { 0.0 }
-  first_scale = @scale(first)
-  last_scale = @scale(last)
+  first_scale = @scales.at(first)
+  last_scale = @scales.at(last)
   error = max(
     rough_error(@unrounded(guess, power, first), first_scale),
     rough_error(@unrounded(guess, power, last), last_scale),
@@ -76,7 +77,7 @@ pub fn Curve.run(self, quotient: Int) -> Run {
 pub fn Curve.point(self, run: Run, input: Normal) -> Point {
   unrounded = @unrounded(run.guess, run.power, input)
   answer = if @trick.is_refined { decode(encode(unrounded)) } else { unrounded }
-  Point { input, answer, scale: @scale(input) }
+  Point { input, answer, scale: @scales.at(input) }
 }
 
 // Covers both runs and those between them, where there mustn't be a cut.
@@ -105,12 +106,8 @@ fn Curve.unrounded(self, guess: F64, power: F64, input: Normal) -> F64 {
   if @trick.is_refined { unrounded_step(guess, power, decode(input), @trick.root) } else { guess }
 }
 
-fn Curve.scale(self, input: Normal) -> F64 { 1.0 / accurate_root(decode(input), @trick.root) }
-
-// Allows for the rounding of 64-bit floats.
-fn Curve.padded(self, rough: F64) -> F64 {
-  rough + (1.0 + rough) * (1e-7 / F64(@trick.root) + 1e-14)
-}
+// Allows for the scales' error and the rounding of 64-bit floats, with plenty to spare.
+fn Curve.padded(self, rough: F64) -> F64 { rough + (1.0 + rough) * (5.0 * @scales.tolerance) }
 
 fn rough_error(answer: F64, scale: F64) -> F64 {
   error = (answer * scale - 1.0).abs()

@@ -1,5 +1,5 @@
 import ./plain
-import ./trick { relative_error }
+import ./trick { accurate_root, relative_error }
 
 fn measured_error(curve: Curve, input: u16) -> F64 {
   answer = decode(curve.trick.apply(curve.magic, input))
@@ -12,7 +12,8 @@ fn expect_bounded(curve: Curve, first: u16, last: u16, bound: F64) {
 
 test "the landmarks bound every input, up to one with an infinite error" (seed: u64) {
   (trick, magic) = plain.any_trick_and_magic(seed)
-  curve = Curve { trick, magic }
+  scales = Scales.new(trick.root)
+  curve = Curve { trick, scales, magic }
   runs = curve.landmarks()
   for at, run in runs {
     expect_bounded(curve, run.first, run.last, curve.bound_over_runs(run, run))
@@ -29,7 +30,8 @@ test "the landmarks bound every input, up to one with an infinite error" (seed: 
 
 test "two points of a run bound the inputs between them" (seed: u64, input: Normal, count: u8) {
   (trick, magic) = plain.any_trick_and_magic(seed)
-  curve = Curve { trick, magic }
+  scales = Scales.new(trick.root)
+  curve = Curve { trick, scales, magic }
   run = curve.run(Int(input) / trick.root)
   last = min(input + count, run.last)
   bound = curve.bound_over_points(curve.point(run, input), curve.point(run, last))
@@ -38,5 +40,6 @@ test "two points of a run bound the inputs between them" (seed: u64, input: Norm
 
 test "there are few landmarks, however many runs there are" {
   trick = Trick { root: each(1, 2, 3, 10, 100, 1000) }
-  expect Curve { trick, magic: trick.estimate() }.landmarks().size < 120
+  scales = Scales.new(trick.root)
+  expect Curve { trick, scales, magic: trick.estimate() }.landmarks().size < 120
 }

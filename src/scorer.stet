@@ -5,6 +5,7 @@
 // root.
 import ./bounds { Curve, Point, Run }
 import ./float16 { Normal, decode, last_normal }
+import ./scales { Scales }
 import ./trick { RelativeError, Trick, accurate_root, relative_error }
 
 pub data Score { magic: u16, error: RelativeError, worst_input: Normal }
@@ -22,12 +23,13 @@ pub spec fn is_true_score(trick: Trick, score: Score) -> Bool {
     and every input: Normal { true_error(trick, score.magic, input) <= score.error }
 }
 
-pub type Scorer { pub readonly trick: Trick }
+pub type Scorer { pub readonly trick: Trick, scales: Scales }
+  claim identical(@scales, Scales.new(@trick.root))
 
 pub fn Scorer.new(trick: Trick) -> Scorer {
   claim result.trick == trick
 
-  Scorer { trick }
+  Scorer { trick, scales: Scales.new(trick.root) }
 }
 
 // Gives up once it finds an input whose error exceeds the limit. Merely equaling it isn't enough,
@@ -38,7 +40,7 @@ pub fn Scorer.score(self, magic: u16, limit: RelativeError) -> Outcome {
     :dropped_at(input) => true_error(@trick, magic, input) > limit
   }
 
-  curve = Curve { trick: @trick, magic }
+  curve = Curve { trick: @trick, scales: @scales, magic }
   landmarks = curve.landmarks()
   var trial = Trial { curve, limit, worst: Score { magic, error: 0.0, worst_input: last_normal } }
 
