@@ -29,19 +29,30 @@ pub data Run {
 
 pub data Point { input: Normal, answer: F64, scale: F64 }
 
-// Lists the runs at the cuts, from the first run on. It stops at the last, or else at one with an
-// infinite error, since no input after that can be the first with the worst error.
-pub fn Curve.landmarks(self) -> List<Run> {
-  var runs = List<Run>(), quotient = Int(first_normal) / @trick.root
+// The runs from one cut to the next, by their quotients. `error` is the larger of its end runs'.
+pub data Piece { first: u16, last: u16, error: F64, bound: F64 }
+
+// Reserving this many keeps the list in one block of the heap, and so spares some page faults.
+const usual_piece_count = 64
+
+// Cuts the runs into pieces. It stops early at one with an infinite error at an end, since no input
+// after that can be the first with the worst error.
+pub fn Curve.pieces(self) -> List<Piece> {
+  var pieces = List<Piece>(), quotient = Int(first_normal) / @trick.root
+  pieces.reserve(usual_piece_count)
   loop {
-    run = @run(quotient)
-    runs.push(run)
-    if run.last == last_normal or run.error == F64.infinity() { return runs }
-    quotient += max(@runs_to_next_cut(run), 1)
+    left = @run(quotient)
+    further = @runs_to_next_cut(left)
+    right = if further > 0 { @run(quotient + further) } else { left }
+    error = max(left.error, right.error)
+    bound = @bound_over_runs(left, right)
+    pieces.push(Piece { first: u16(left.quotient), last: u16(right.quotient), error, bound })
+    if right.last == last_normal or error == F64.infinity() { return pieces }
+    quotient = right.quotient + 1
   }
 }
 
-// A run that spans two exponents gets 0 or less, so it's cut off from both of its neighbors.
+// A run that spans two exponents gets 0 or less, so it's a piece by itself.
 fn Curve.runs_to_next_cut(self, run: Run) -> Int {
   root = @trick.root
   guess = @magic -% u16(run.quotient)
@@ -50,7 +61,7 @@ fn Curve.runs_to_next_cut(self, run: Run) -> Int {
 
   // With each run, the guess's significand falls by 1, and the input's rises by the root.
   gap = significand(guess) - significand(run.last)
-  if gap > 0 and to_either_exponent > 0 {
+  if gap >= 0 and to_either_exponent > 0 {
     min(to_either_exponent, gap / (root + 1))
   } else {
     to_either_exponent
@@ -85,14 +96,19 @@ pub fn Curve.bound_over_runs(self, left: Run, right: Run) -> F64 {
   at_ends = max(left.error, right.error)
   if not @trick.is_refined { return @padded(at_ends) }
 
-  // For an even root, a ratio of -1 is left as it is by the step, and its error of 2 is a peak.
-  is_negative = left.guess < 0.0
-  error = @padded(if is_negative and @trick.root % 2 == 0 { max(at_ends, 2.0) } else { at_ends })
+  // For an even root, the step keeps a ratio of -1, whose error of 2 is a peak, and it flips the
+  // sign of one that's far below that. Any other answer that's positive is at most the accurate
+  // root, and at most twice its guess.
+  can_flip = left.guess < 0.0 and @trick.root % 2 == 0
+  error = @padded(if can_flip { max(at_ends, 2.0) } else { at_ends })
+  largest_root = 1.0 / left.first_scale
+  largest_answer = if can_flip {
+    (error + 1.0) * largest_root
+  } else {
+    max((error - 1.0) * largest_root, min(largest_root, 2.0 * left.guess.abs()))
+  }
 
-  // From a positive guess, the step never lands above the accurate root.
-  largest_share = if is_negative { error + 1.0 } else { max(error - 1.0, 1.0) }
-  rounding = float16.max_rounding(@padded(largest_share) / left.first_scale)
-  error + rounding * right.last_scale
+  error + float16.max_rounding(@padded(largest_answer)) * right.last_scale
 }
 
 // Covers both points and those between them, which have to be in one run.

@@ -10,22 +10,26 @@ fn expect_bounded(curve: Curve, first: u16, last: u16, bound: F64) {
   for input in first..=last { expect measured_error(curve, input) <= bound }
 }
 
-test "the landmarks bound every input, up to one with an infinite error" (seed: u64) {
+test "the pieces bound every input, up to one with an infinite error" (seed: u64) {
   (trick, magic) = plain.any_trick_and_magic(seed)
   scales = Scales.new(trick.root)
   curve = Curve { trick, scales, magic }
-  runs = curve.landmarks()
-  for at, run in runs {
-    expect_bounded(curve, run.first, run.last, curve.bound_over_runs(run, run))
-    if at == 0 { continue }
-    before = runs[at - 1]
-    expect_bounded(curve, before.last + 1, run.first - 1, curve.bound_over_runs(before, run))
+  pieces = curve.pieces()
+  var next = first_normal
+  for piece in pieces {
+    (left, right) = (curve.run(piece.first), curve.run(piece.last))
+    expect left.first == next
+    expect_bounded(curve, left.first, right.last, piece.bound)
+    for run in [left, right] {
+      expect_bounded(curve, run.first, run.last, curve.bound_over_runs(run, run))
+    }
+
+    next = right.last + 1
   }
 
-  final = runs[runs.size - 1]
-  expect runs[0].first == first_normal
-  expect final.last == last_normal
-    or [final.first, final.last].any(input => measured_error(curve, input) == F64.infinity())
+  expect next > last_normal
+    or measured_error(curve, next - 1) == F64.infinity()
+    or measured_error(curve, curve.run(pieces[pieces.size - 1].first).first) == F64.infinity()
 }
 
 test "two points of a run bound the inputs between them" (seed: u64, input: Normal, count: u8) {
@@ -38,8 +42,8 @@ test "two points of a run bound the inputs between them" (seed: u64, input: Norm
   expect_bounded(curve, input, last, bound)
 }
 
-test "there are few landmarks, however many runs there are" {
+test "there are few pieces, however many runs there are" {
   trick = Trick { root: each(1, 2, 3, 10, 100, 1000) }
   scales = Scales.new(trick.root)
-  expect Curve { trick, scales, magic: trick.estimate() }.landmarks().size < 120
+  expect Curve { trick, scales, magic: trick.estimate() }.pieces().size <= usual_piece_count
 }

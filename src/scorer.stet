@@ -3,7 +3,7 @@
 // It bisects the inputs, and passes over each part whose bound shows that it can't hold the worst.
 // Bounds only choose the inputs to measure. Every error that's returned is against the accurate
 // root.
-import ./bounds { Curve, Point, Run }
+import ./bounds { Curve, Piece, Point, Run }
 import ./float16 { Normal, decode, last_normal }
 import ./scales { Scales }
 import ./trick { RelativeError, Trick, accurate_root, relative_error }
@@ -41,15 +41,18 @@ pub fn Scorer.score(self, magic: u16, limit: RelativeError) -> Outcome {
   }
 
   curve = Curve { trick: @trick, scales: @scales, magic }
-  landmarks = curve.landmarks()
+  pieces = curve.pieces()
   var trial = Trial { curve, limit, worst: Score { magic, error: 0.0, worst_input: last_normal } }
 
-  // The higher the worst error so far, the more is passed over, so the likeliest run goes first.
-  likeliest = landmarks.find_max_by(run => run.error) else panic("the first run is a landmark")
-  trial.try_run(landmarks[likeliest])
-  for at, run in landmarks {
-    if at > 0 { trial.try_between_runs(landmarks[at - 1], run) }
-    if at != likeliest { trial.try_run(run) }
+  // The higher the worst error so far, the more is passed over, so the likeliest piece goes first.
+  var likeliest = 0
+  for at, piece in pieces {
+    if piece.error > pieces[likeliest].error { likeliest = at }
+  }
+
+  trial.try_piece(pieces[likeliest])
+  for at, piece in pieces {
+    if at != likeliest and piece.bound >= trial.worst.error { trial.try_piece(piece) }
   }
 
   if trial.is_dropped() { :dropped_at(trial.worst.worst_input) } else { :scored(trial.worst) }
@@ -64,6 +67,17 @@ fn Trial.is_dropped(self) -> Bool { @worst.error > @limit }
 fn Trial.would_replace(self, error: F64, input: u16) -> Bool {
   (error > @worst.error or (error == @worst.error and input < @worst.worst_input))
     and not @is_dropped()
+}
+
+fn Trial.try_piece(edit self, piece: Piece) {
+  left = @curve.run(piece.first)
+  if not @would_replace(piece.bound, left.first) { return }
+  if piece.last == piece.first { return @try_run(left) }
+  right = @curve.run(piece.last)
+  (worse, better) = if right.error > left.error { (right, left) } else { (left, right) }
+  @try_run(worse)
+  @try_run(better)
+  @try_between_runs(left, right)
 }
 
 fn Trial.try_between_runs(edit self, left: Run, right: Run) {
