@@ -53,19 +53,26 @@ const tiles = list_tiles()
 const mirrors = tiles.map(tile => tile.mirror())
 const cells = List.filled_by(width * height, at => u8(palette_index(at % width, at / width)))
 
-// Returns `height` rows of `width` characters. `reciprocal_root` takes and returns a float's bits.
-pub fn draw(reciprocal_root: fn(u16) -> u16) -> List<Text> {
-  var palette: Text = fixed_symbols
-  for mirror in mirrors {
+// A ball in some light.
+pub type Ball { palette: [u8; 256] }
+
+// `reciprocal_root` takes and returns a float's bits.
+pub fn Ball.new(reciprocal_root: fn(u16) -> u16) -> Ball {
+  var palette = [u8(0); 256]
+  palette[..fixed_symbols.size].copy_from(fixed_symbols)
+  for at, mirror in mirrors {
     brightness = mirror.reflected * float16.decode(reciprocal_root(mirror.distance))
-    palette.push(shade(brightness, tile_shades))
-    palette.push(shade(brightness, spot_shades))
+    palette[fixed_symbols.size + 2 * at] = shade(brightness, tile_shades)
+    palette[fixed_symbols.size + 2 * at + 1] = shade(brightness, spot_shades)
   }
 
-  List.filled_by(height, row => {
-    line = cells[row * width..][..width].map(index => palette[index])
-    line.into_text() else panic("the palette is ASCII")
-  })
+  Ball { palette }
+}
+
+pub fn Ball.draw_row(self, row: Int, edit line: [u8]) {
+  require 0 <= row < height, line.size == width
+
+  for column, index in cells[row * width..][..width] { line[column] = @palette[index] }
 }
 
 fn list_tiles() -> List<Tile> {

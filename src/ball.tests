@@ -2,6 +2,9 @@ import ./float16 { decode, encode, first_normal, last_normal }
 import ./plain
 import ./trick { Root, accurate_root }
 
+// Returns `height` rows of `width` characters.
+fn draw(reciprocal_root: fn(u16) -> u16) -> List<Text> { plain.rows(Ball.new(reciprocal_root)) }
+
 // Draws the ball with the accurate root, scaled by a factor.
 fn scaled_ball(root: Root, factor: F64) -> List<Text> {
   draw(input => encode(factor * accurate_root(decode(input), root)))

@@ -1,4 +1,5 @@
 import cli
+import system { Stdout }
 import ./report
 import ./scorer { Scorer }
 import ./search { Range, search }
@@ -22,6 +23,7 @@ fn main() -> u8 {
   range = Range.around(trick.estimate(), options.radius)
   findings = search(Scorer.new(trick), range)
   Console.print(report.summary(trick, range, findings))
-  Console.print("\n{report.balls(trick, findings)}")
+  Console.print("")
+  Stdout.write(report.balls(trick, findings).bytes())
   0
 }

@@ -1,6 +1,7 @@
 // These tests run the real main on a simulated machine.
 import server/scenarios { CommandResult, run_command }
-import ./ball
+import ./ball { Ball }
+import ./plain
 
 fn with_tool(scene: fn()) { scenarios.run(main, autostart: false, scene) }
 
@@ -25,8 +26,9 @@ test "the winner lights the left ball, and the poorest the right" with scenarios
   with_tool(() => {
     output = run_command("3 --refine").stdout
     expect output.contains("Winner    0x54cd") and output.contains("Poorest   0x4ce0")
-    expect printed_ball(output, 0) == ball.draw(input => trick.apply(0x54cd, input))
-    expect printed_ball(output, ball.width + 1) == ball.draw(input => trick.apply(0x4ce0, input))
+    expect printed_ball(output, 0) == plain.rows(Ball.new(input => trick.apply(0x54cd, input)))
+    expect printed_ball(output, ball.width + 1)
+      == plain.rows(Ball.new(input => trick.apply(0x4ce0, input)))
   })
 }
 

@@ -1,5 +1,6 @@
 // The slow and obvious versions, which take no bounds and skip nothing on trust.
 import random
+import ./ball { Ball }
 import ./float16 { decode }
 import ./scorer { Score }
 import ./trick { Trick }
@@ -63,6 +64,14 @@ fn first_input_over(limit: F64, trick: Trick, magic: u16) -> u16? {
   }
 
   none
+}
+
+pub fn rows(lit: Ball) -> List<Text> {
+  List.filled_by(ball.height, row => {
+    var line = List.filled(ball.width, u8(0))
+    lit.draw_row(row, edit line)
+    line.into_text() else panic("a ball is ASCII")
+  })
 }
 
 // Generated roots are mostly tiny or huge, and generated constants mostly wild. This picks a root

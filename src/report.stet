@@ -1,41 +1,82 @@
 // Puts a search's findings into words and pictures.
-import ./ball
+import ./ball { Ball }
 import ./float16 { bias, decode, mantissa_bits, normal_count }
 import ./scorer { Score }
 import ./search { Findings, Range }
 import ./trick { RelativeError, Trick }
+
+// The balls stand a column apart. Below them are a blank line and their captions.
+const right_column = ball.width + 1
+const line_width = right_column + ball.width
+const picture_height = ball.height + 2
+
+// A run is so short that each new size of heap block shows in its time, as a page fault. So the
+// summary grows in one block, and the picture is on the stack.
+const usual_summary_size = 512
 
 pub fn summary(trick: Trick, range: Range, findings: Findings) -> Text {
   refinement = if trick.is_refined { ", then one Newton step" } else { "" }
   tried = range.size().with_noun("constant")
   finished = findings.finishers.size.with_commas()
   dropped = (range.size() - findings.finishers.size).with_commas()
-  """
+  var text = ""
+  text.reserve(usual_summary_size)
+  text.add("""
     Target    x^(-1/{trick.root}), guessed as magic - bits(x) / {trick.root}{refinement}
     Float     1 sign, 4 exponent and {mantissa_bits} mantissa bits, bias {bias}
     Inputs    all {normal_count.with_commas()} positive normals
     Range     {hex(range.low)} to {hex(range.high)}, around the estimate {hex(trick.estimate())}
     Tried     {tried}: {finished} fully scored, {dropped} dropped
-    Winner    {describe(findings.winner)}
-    Poorest   {describe(findings.poorest)}
-    """
+    """)
+
+  add_score(edit text, "Winner ", findings.winner)
+  add_score(edit text, "Poorest", findings.poorest)
+  text
 }
+
+fn add_score(edit text: Text, title: Str, score: Score) {
+  text.add("\n{title}   {hex(score.magic)}, worst error {percent(score.error)} at x = ")
+  text.add_f64(decode(score.worst_input))
+}
+
+// Lines of ASCII, each with its newline.
+pub type Picture { buffer: [u8; picture_height * (line_width + 1)], size: Size }
+
+pub fn Picture.bytes(self) -> [u8] { @buffer[..@size] }
 
 // Draws the winner's ball on the left, and the poorest's on the right.
-pub fn balls(trick: Trick, findings: Findings) -> Text {
-  left = captioned_ball(trick, "winner", findings.winner.magic)
-  right = captioned_ball(trick, "poorest", findings.poorest.magic)
-  List.filled_by(left.size, row => Text("{left[row]} {right[row]}".trim_end())).join("\n")
+pub fn balls(trick: Trick, findings: Findings) -> Picture {
+  left = Ball.new(input => trick.apply(findings.winner.magic, input))
+  right = Ball.new(input => trick.apply(findings.poorest.magic, input))
+  var picture = Picture { buffer: [0; picture_height * (line_width + 1)], size: 0 }
+  for row in 0..ball.height {
+    picture.add_line((edit line) => {
+      left.draw_row(row, edit line[..ball.width])
+      right.draw_row(row, edit line[right_column..])
+    })
+  }
+
+  picture.add_line((edit _) => {})
+  picture.add_line((edit line) => {
+    center("winner {hex(findings.winner.magic)}", edit line[..ball.width])
+    center("poorest {hex(findings.poorest.magic)}", edit line[right_column..])
+  })
+
+  picture
 }
 
-fn captioned_ball(trick: Trick, title: Str, magic: u16) -> List<Text> {
-  caption = "{title} {hex(magic)}"
-  centered = caption.pad_start((ball.width + caption.size) / 2).pad_end(ball.width)
-  ball.draw(input => trick.apply(magic, input)) + ["", centered]
+// `draw` is given a line of spaces, and those that it leaves at the end are dropped.
+fn Picture.add_line(edit self, draw: fn(edit [u8])) {
+  edit line = @buffer[@size..][..line_width]
+  line.fill(' ')
+  draw(edit line)
+  @size += line.trim_end().size
+  @buffer[@size] = '\n'
+  @size += 1
 }
 
-fn describe(score: Score) -> Text {
-  "{hex(score.magic)}, worst error {percent(score.error)} at x = {decode(score.worst_input)}"
+fn center(caption: Str, edit line: [u8]) {
+  line[(line.size - caption.size) / 2..][..caption.size].copy_from(caption)
 }
 
 fn hex(magic: u16) -> Text { "0x{magic.hex(4)}" }
