@@ -1,5 +1,5 @@
 import cli
-import system { Stdout }
+import system { Setting, Stdout }
 import ./report
 import ./scorer { Scorer }
 import ./search { Range, search }
@@ -18,7 +18,9 @@ data Options {
 Options is cli.Cli { root as "ROOT" }
 
 fn main() -> u8 {
-  options = cli.read<Options>("prospector") catch e { return cli.report(e) }
+  options = usual_options(Env.args())
+    else (cli.read<Options>("prospector") catch e { return cli.report(e) })
+
   trick = Trick { root: options.root, is_refined: options.refine }
   range = Range.around(trick.estimate(), options.radius)
   findings = search(Scorer.new(trick), range)
@@ -26,4 +28,28 @@ fn main() -> u8 {
   Console.print("")
   Stdout.write(report.balls(trick, findings).bytes())
   0
+}
+
+// Reads a valid command line that's spelled in the usual way, and returns none for any other. The
+// general parser takes about as long as a search does, so it's kept for help, errors and the rest.
+fn usual_options(words: [Setting]) -> Options? {
+  var options = Options { refine: false }, has_root = false, at = 0
+  while at < words.size {
+    if words[at] == "--refine" {
+      options.refine = true
+    } else if words[at] == "--radius" {
+      at += 1
+      value = try words.get(at)
+      options.radius = try Radius.of(try value.parse_digits(10))
+    } else if not has_root {
+      options.root = try Root.of(try words[at].parse_digits(10))
+      has_root = true
+    } else {
+      return none
+    }
+
+    at += 1
+  }
+
+  options
 }

@@ -56,3 +56,30 @@ test "a root has to be a whole number from 1 up" with scenarios {
     expect result.exit_code == 2 and result.stdout == "" and result.stderr.contains("ROOT")
   })
 }
+
+const sample_words: List<Setting> = [
+  "--refine", "--radius", "--radius=5", "--", "0", "7", "007", "+7", "-7", "1_0", "", "x",
+  "9223372036854775807", "9223372036854775808",
+]
+
+test "the quick reader agrees with the general parser on every short line that it accepts" {
+  var lines: List<List<Setting>> = [[]]
+  for _ in 0..=4 {
+    lines = lines.flat_map(words => {
+      if usual_options(words) is some(options) {
+        expect options == cli.parse<Options>("prospector", words.map(word => word[..]))
+      }
+
+      if words.size < 4 { sample_words.map(word => words + [word]) } else { [] }
+    })
+  }
+}
+
+expect usual_options(["3", "--refine", "--radius", "9"])
+  == Options { root: 3, radius: 9, refine: true }
+
+test "other spellings still work, through the general parser" with scenarios {
+  with_tool(() => {
+    expect run_command("--radius=9 -- 3") == run_command("3 --radius 9")
+  })
+}
