@@ -29,6 +29,8 @@ pub data Run {
 
 pub data Point { input: Normal, answer: F64, scale: F64 }
 
+pub fn Point.error(self) -> F64 { rough_error(@answer, @scale) }
+
 // The runs from one cut to the next, by their quotients. `error` is the larger of its end runs'.
 pub data Piece { first: u16, last: u16, error: F64, bound: F64 }
 
@@ -37,14 +39,14 @@ const usual_piece_count = 64
 
 // Cuts the runs into pieces. It stops early at one with an infinite error at an end, since no input
 // after that can be the first with the worst error.
-pub fn Curve.pieces(self) -> List<Piece> {
+pub simd fn Curve.pieces(self) -> List<Piece> {
   var pieces = List<Piece>(), quotient = Int(first_normal) / @trick.root
   pieces.reserve(usual_piece_count)
   loop {
     left = @run(quotient)
     further = @runs_to_next_cut(left)
     right = if further > 0 { @run(quotient + further) } else { left }
-    error = max(left.error, right.error)
+    error = larger(left.error, right.error)
     bound = @bound_over_runs(left, right)
     pieces.push(Piece { first: u16(left.quotient), last: u16(right.quotient), error, bound })
     if right.last == last_normal or error == F64.infinity() { return pieces }
@@ -76,7 +78,7 @@ pub fn Curve.run(self, quotient: Int) -> Run {
   power = if @trick.is_refined { guess.powi(@trick.root) } else { 0.0 }
   first_scale = @scales.at(first)
   last_scale = @scales.at(last)
-  error = max(
+  error = larger(
     rough_error(@unrounded(guess, power, first), first_scale),
     rough_error(@unrounded(guess, power, last), last_scale),
   )
@@ -93,29 +95,31 @@ pub fn Curve.point(self, run: Run, input: Normal) -> Point {
 
 // Covers both runs and those between them, where there mustn't be a cut.
 pub fn Curve.bound_over_runs(self, left: Run, right: Run) -> F64 {
-  at_ends = max(left.error, right.error)
+  at_ends = larger(left.error, right.error)
   if not @trick.is_refined { return @padded(at_ends) }
 
   // For an even root, the step keeps a ratio of -1, whose error of 2 is a peak, and it flips the
   // sign of one that's far below that. Any other answer that's positive is at most the accurate
   // root, and at most twice its guess.
   can_flip = left.guess < 0.0 and @trick.root % 2 == 0
-  error = @padded(if can_flip { max(at_ends, 2.0) } else { at_ends })
+  error = @padded(if can_flip { larger(at_ends, 2.0) } else { at_ends })
   largest_root = 1.0 / left.first_scale
   largest_answer = if can_flip {
     (error + 1.0) * largest_root
   } else {
-    max((error - 1.0) * largest_root, min(largest_root, 2.0 * left.guess.abs()))
+    larger((error - 1.0) * largest_root, smaller(largest_root, 2.0 * left.guess.abs()))
   }
 
   error + float16.max_rounding(@padded(largest_answer)) * right.last_scale
 }
 
+pub fn Curve.bound_at(self, point: Point) -> F64 { @padded(point.error()) }
+
 // Covers both points and those between them, which have to be in one run.
 pub fn Curve.bound_over_points(self, left: Point, right: Point) -> F64 {
-  with_left = max(rough_error(left.answer, left.scale), rough_error(left.answer, right.scale))
-  with_right = max(rough_error(right.answer, left.scale), rough_error(right.answer, right.scale))
-  @padded(max(with_left, with_right))
+  with_left = larger(left.error(), rough_error(left.answer, right.scale))
+  with_right = larger(rough_error(right.answer, left.scale), right.error())
+  @padded(larger(with_left, with_right))
 }
 
 fn Curve.unrounded(self, guess: F64, power: F64, input: Normal) -> F64 {
@@ -128,4 +132,13 @@ fn Curve.padded(self, rough: F64) -> F64 { rough + (1.0 + rough) * (5.0 * @scale
 fn rough_error(answer: F64, scale: F64) -> F64 {
   error = (answer * scale - 1.0).abs()
   if error.is_nan() { F64.infinity() } else { error }
+}
+
+// No rough error is NaN, so these can skip the test that `max` and `min` make for one.
+fn larger(a: F64, b: F64) -> F64 {
+  if a > b { a } else { b }
+}
+
+fn smaller(a: F64, b: F64) -> F64 {
+  if a < b { a } else { b }
 }

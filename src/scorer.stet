@@ -106,6 +106,7 @@ fn Trial.try_run(edit self, run: Run) {
 
 fn Trial.try_between_points(edit self, run: Run, left: Point, right: Point) {
   if right.input - left.input < 2 { return }
+  if left.answer == right.answer { return @try_from_ends(run, left, right) }
   if not @would_replace(@curve.bound_over_points(left, right), left.input) { return }
   middle = @curve.point(run, (left.input + right.input) / 2)
   @try_point(middle)
@@ -113,8 +114,23 @@ fn Trial.try_between_points(edit self, run: Run, left: Point, right: Point) {
   @try_between_points(run, middle, right)
 }
 
+// Where the answer doesn't change, the worst errors are next to the ends, so this works inward.
+fn Trial.try_from_ends(edit self, run: Run, first: Point, last: Point) {
+  var left = first, right = last
+  while right.input - left.input >= 2
+      and @would_replace(@curve.bound_over_points(left, right), left.input) {
+    if right.error() > left.error() {
+      right = @curve.point(run, right.input - 1)
+      @try_point(right)
+    } else {
+      left = @curve.point(run, left.input + 1)
+      @try_point(left)
+    }
+  }
+}
+
 fn Trial.try_point(edit self, point: Point) {
-  if not @would_replace(@curve.bound_over_points(point, point), point.input) { return }
+  if not @would_replace(@curve.bound_at(point), point.input) { return }
   error = relative_error(point.answer, accurate_root(decode(point.input), @curve.trick.root))
   if @would_replace(error, point.input) {
     @worst = Score { magic: @curve.magic, error, worst_input: point.input }
