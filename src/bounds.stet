@@ -87,10 +87,13 @@ pub fn Curve.run(self, quotient: Int) -> Run {
 }
 
 // The input has to be in the run.
-pub fn Curve.point(self, run: Run, input: Normal) -> Point {
+pub fn Curve.answer(self, run: Run, input: Normal) -> F64 {
   unrounded = @unrounded(run.guess, run.power, input)
-  answer = if @trick.is_refined { decode(encode(unrounded)) } else { unrounded }
-  Point { input, answer, scale: @scales.at(input) }
+  if @trick.is_refined { decode(encode(unrounded)) } else { unrounded }
+}
+
+pub fn Curve.point(self, run: Run, input: Normal) -> Point {
+  Point { input, answer: @answer(run, input), scale: @scales.at(input) }
 }
 
 // Covers both runs and those between them, where there mustn't be a cut.
@@ -117,6 +120,8 @@ pub fn Curve.bound_at(self, point: Point) -> F64 { @padded(point.error()) }
 
 // Covers both points and those between them, which have to be in one run.
 pub fn Curve.bound_over_points(self, left: Point, right: Point) -> F64 {
+  // These errors are all exactly 1. With padding, each would have to be measured to break the tie.
+  if left.answer == 0.0 and right.answer == 0.0 { return 1.0 }
   with_left = larger(left.error(), rough_error(left.answer, right.scale))
   with_right = larger(rough_error(right.answer, left.scale), right.error())
   @padded(larger(with_left, with_right))

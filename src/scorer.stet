@@ -4,7 +4,7 @@
 // Bounds only choose the inputs to measure. Every error that's returned is against the accurate
 // root.
 import ./bounds { Curve, Piece, Point, Run }
-import ./float16 { Normal, decode, last_normal }
+import ./float16 { Normal, decode, first_normal, last_normal, normal_count }
 import ./scales { Scales }
 import ./trick { RelativeError, Trick, accurate_root, relative_error }
 
@@ -23,13 +23,25 @@ pub spec fn is_true_score(trick: Trick, score: Score) -> Bool {
     and every input: Normal { true_error(trick, score.magic, input) <= score.error }
 }
 
-pub type Scorer { pub readonly trick: Trick, scales: Scales }
+// Above this, all the accurate roots are so close to 1 that no bound can tell the inputs apart.
+const largest_bounded_root = 1 << 46
+
+// `accurate_roots` is only filled in for a root above that, where every input has to be measured.
+pub type Scorer { pub readonly trick: Trick, scales: Scales, accurate_roots: List<F64> }
   claim identical(@scales, Scales.new(@trick.root))
+  claim @accurate_roots.size == if @trick.root > largest_bounded_root { normal_count } else { 0 }
+  claim every at in 0..@accurate_roots.size {
+    identical(@accurate_roots[at], accurate_root(decode(u16(first_normal + at)), @trick.root))
+  }
 
 pub fn Scorer.new(trick: Trick) -> Scorer {
   claim result.trick == trick
 
-  Scorer { trick, scales: Scales.new(trick.root) }
+  count = if trick.root > largest_bounded_root { normal_count } else { 0 }
+  accurate_roots =
+    List.filled_by(count, at => accurate_root(decode(u16(first_normal + at)), trick.root))
+
+  Scorer { trick, scales: Scales.new(trick.root), accurate_roots }
 }
 
 // Gives up once it finds an input whose error exceeds the limit. Merely equaling it isn't enough,
@@ -41,20 +53,8 @@ pub fn Scorer.score(self, magic: u16, limit: RelativeError) -> Outcome {
   }
 
   curve = Curve { trick: @trick, scales: @scales, magic }
-  pieces = curve.pieces()
   var trial = Trial { curve, limit, worst: Score { magic, error: 0.0, worst_input: last_normal } }
-
-  // The higher the worst error so far, the more is passed over, so the likeliest piece goes first.
-  var likeliest = 0
-  for at, piece in pieces {
-    if piece.error > pieces[likeliest].error { likeliest = at }
-  }
-
-  trial.try_piece(pieces[likeliest])
-  for at, piece in pieces {
-    if at != likeliest and piece.bound >= trial.worst.error { trial.try_piece(piece) }
-  }
-
+  if @accurate_roots.is_empty() { trial.try_pieces() } else { trial.try_each(@accurate_roots) }
   if trial.is_dropped() { :dropped_at(trial.worst.worst_input) } else { :scored(trial.worst) }
 }
 
@@ -67,6 +67,31 @@ fn Trial.is_dropped(self) -> Bool { @worst.error > @limit }
 fn Trial.would_replace(self, error: F64, input: u16) -> Bool {
   (error > @worst.error or (error == @worst.error and input < @worst.worst_input))
     and not @is_dropped()
+}
+
+// The root has to be so large that all the inputs are in one run.
+fn Trial.try_each(edit self, accurate_roots: [F64]) {
+  run = @curve.run(0)
+  for at, accurate in accurate_roots {
+    input: Normal = u16(first_normal + at)
+    @record(input, relative_error(@curve.answer(run, input), accurate))
+    if @is_dropped() { return }
+  }
+}
+
+fn Trial.try_pieces(edit self) {
+  pieces = @curve.pieces()
+
+  // The higher the worst error so far, the more is passed over, so the likeliest piece goes first.
+  var likeliest = 0
+  for at, piece in pieces {
+    if piece.error > pieces[likeliest].error { likeliest = at }
+  }
+
+  @try_piece(pieces[likeliest])
+  for at, piece in pieces {
+    if at != likeliest and piece.bound >= @worst.error { @try_piece(piece) }
+  }
 }
 
 fn Trial.try_piece(edit self, piece: Piece) {
@@ -131,8 +156,10 @@ fn Trial.try_from_ends(edit self, run: Run, first: Point, last: Point) {
 
 fn Trial.try_point(edit self, point: Point) {
   if not @would_replace(@curve.bound_at(point), point.input) { return }
-  error = relative_error(point.answer, accurate_root(decode(point.input), @curve.trick.root))
-  if @would_replace(error, point.input) {
-    @worst = Score { magic: @curve.magic, error, worst_input: point.input }
-  }
+  accurate = accurate_root(decode(point.input), @curve.trick.root)
+  @record(point.input, relative_error(point.answer, accurate))
+}
+
+fn Trial.record(edit self, input: Normal, error: RelativeError) {
+  if @would_replace(error, input) { @worst = Score { ..@worst, error, worst_input: input } }
 }

@@ -31,3 +31,10 @@ test "a full score matches where the step turns negative guesses into positive a
   magic = trick.estimate() + 0x8000 + each(u16(0), 0x80, 0x400, 0x800)
   expect Scorer.new(trick).score(magic, no_limit) == :scored(plain.score(trick, magic))
 }
+
+test "a full score matches for huge roots, where many inputs tie" {
+  root = each(100_000, largest_bounded_root, largest_bounded_root + 1, Int.max_value())
+  trick = Trick { root, is_refined: each(false, true) }
+  magic = each(u16(0), 1, 0x3fff, 0x4000, 0x4001, 0x8000)
+  expect Scorer.new(trick).score(magic, no_limit) == :scored(plain.score(trick, magic))
+}
