@@ -47,26 +47,27 @@ pub fn Scorer.new(trick: Trick) -> Scorer {
 // Gives up once it finds an input whose error exceeds the limit. Merely equaling it isn't enough,
 // since the constant might then win a tie.
 pub fn Scorer.score(self, magic: u16, limit: RelativeError) -> Outcome {
+  claim if result is :scored(score) { score.magic == magic and score.error <= limit }
   tested claim match result {
-    :scored(score) => score.magic == magic and is_true_score(@trick, score) and score.error <= limit
+    :scored(score) => is_true_score(@trick, score)
     :dropped_at(input) => true_error(@trick, magic, input) > limit
   }
 
   curve = Curve { trick: @trick, scales: @scales, magic }
-  var trial = Trial { curve, limit, worst: Score { magic, error: 0.0, worst_input: last_normal } }
+  var trial = Trial { curve, limit, worst_error: 0.0, worst_input: last_normal }
   if @accurate_roots.is_empty() { trial.try_pieces() } else { trial.try_each(@accurate_roots) }
-  if trial.is_dropped() { :dropped_at(trial.worst.worst_input) } else { :scored(trial.worst) }
+  if trial.worst_error > limit { return :dropped_at(trial.worst_input) }
+  :scored(Score { magic, error: trial.worst_error, worst_input: trial.worst_input })
 }
 
 // One constant's scoring, partway through.
-type Trial { curve: Curve, limit: RelativeError, worst: Score }
+type Trial { curve: Curve, limit: RelativeError, worst_error: RelativeError, worst_input: Normal }
 
-fn Trial.is_dropped(self) -> Bool { @worst.error > @limit }
+fn Trial.is_dropped(self) -> Bool { @worst_error > @limit }
 
 // Says whether an error this large, at this input, would take the worst one's place.
 fn Trial.would_replace(self, error: F64, input: u16) -> Bool {
-  (error > @worst.error or (error == @worst.error and input < @worst.worst_input))
-    and not @is_dropped()
+  (error > @worst_error or (error == @worst_error and input < @worst_input)) and not @is_dropped()
 }
 
 // The root has to be so large that all the inputs are in one run.
@@ -90,7 +91,7 @@ fn Trial.try_pieces(edit self) {
 
   @try_piece(pieces[likeliest])
   for at, piece in pieces {
-    if at != likeliest and piece.bound >= @worst.error { @try_piece(piece) }
+    if at != likeliest and piece.bound >= @worst_error { @try_piece(piece) }
   }
 }
 
@@ -161,5 +162,5 @@ fn Trial.try_point(edit self, point: Point) {
 }
 
 fn Trial.record(edit self, input: Normal, error: RelativeError) {
-  if @would_replace(error, input) { @worst = Score { ..@worst, error, worst_input: input } }
+  if @would_replace(error, input) { (@worst_error, @worst_input) = (error, input) }
 }

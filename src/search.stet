@@ -33,7 +33,7 @@ spec fn cannot_beat(trick: Trick, rival: u16, winner: Score) -> Bool {
 
 pub fn search(scorer: Scorer, range: Range) -> Findings {
   // The winner is the one that trying every constant in full would pick.
-  tested claim range.low <= result.winner.magic <= range.high
+  claim range.low <= result.winner.magic <= range.high
   tested claim every rival: u16 {
     if range.low <= rival <= range.high { cannot_beat(scorer.trick, rival, result.winner) }
   }
@@ -41,8 +41,8 @@ pub fn search(scorer: Scorer, range: Range) -> Findings {
   // Both reported errors are true maximums, and no finisher is poorer than the poorest.
   tested claim is_true_score(scorer.trick, result.winner)
     and is_true_score(scorer.trick, result.poorest)
-  tested claim result.finishers.has(result.poorest)
-  tested claim every score in result.finishers { score.error <= result.poorest.error }
+  claim result.finishers.has(result.poorest)
+  claim every score in result.finishers { score.error <= result.poorest.error }
 
   // Nobody is told of a finite error by a winner that gives NaN or infinity for some input.
   tested claim if result.winner.error.is_finite() {
@@ -58,8 +58,14 @@ pub fn search(scorer: Scorer, range: Range) -> Findings {
   // shorter ones. In plain order, each constant up to the winner would beat the one before it, and
   // so would be scored in full.
   for level in reverse 0..16 {
+    invariant contest.winner.error <= first.error
+    invariant every score in contest.finishers { score.error <= first.error }
+
     var magic = range.first_at_level(level, range.low)
     while magic <= range.high and contest.first_survivor_from(magic) is some(survivor) {
+      invariant contest.winner.error <= first.error
+      invariant every score in contest.finishers { score.error <= first.error }
+
       if survivor == magic { contest.enter(scorer, u16(magic)) }
       magic = range.first_at_level(level, max(survivor, magic + 1))
     }
