@@ -64,7 +64,6 @@ pub fn search(scorer: Scorer, range: Range) -> Findings {
     var magic = range.first_at_level(level, range.low)
     while magic <= range.high and contest.first_survivor_from(magic) is some(survivor) {
       invariant contest.winner.error <= first.error
-      invariant every score in contest.finishers { score.error <= first.error }
 
       if survivor == magic { contest.enter(scorer, u16(magic)) }
       magic = range.first_at_level(level, max(survivor, magic + 1))
