@@ -46,7 +46,7 @@ Poorest   0x577c, worst error 51.6382% at x = 0.014617919921875
 - **The float** (src/float16.stet) has a sign, 4 exponent bits with a bias of 8, and 11 mantissa bits. Its 28,672 positive normals run from 1/128 to just under 128. Subnormals, infinity and NaN are as in IEEE 754.
 - **The trick** (src/trick.stet) subtracts in 16 bits. With `--refine`, a Newton step follows, and is rounded once to the invented float. The accurate root is a 64-bit `pow`.
 - **The search** (src/search.stet) goes through the range from coarse to fine, and drops a constant as soon as one input's error exceeds the best so far. It first tries the inputs that dropped earlier ones. An input that drops a constant for too small or too large a guess also drops every constant beyond it (src/survivors.stet), so only a few dozen are tried one by one.
-- **A full score** (src/scorer.stet) covers every positive normal without visiting each. It cuts them into pieces whose ends bound their errors (src/bounds.stet), and bisects only those that might hold the worst. The bounds use a quick root (src/scales.stet), but an error that's reported or compared is always measured against the accurate one.
+- **A full score** (src/scorer.stet) covers every positive normal without visiting each. It cuts them into pieces whose ends bound their errors (src/bounds.stet), and bisects only those that might hold the worst. The bounds use a quick root (src/scales.stet), but an error that's reported, or that drops a constant, is always measured against the accurate one.
 - **The balls** (src/ball.stet) are lit by a lamp whose light falls off as the reciprocal nth root of the squared distance, worked out by the trick. A constant that's too small dims the tiles, and the spots that they throw on the wall. Their geometry is worked out at build time.
 
 ## Speed
