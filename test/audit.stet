@@ -1,0 +1,113 @@
+// Tries every constant on every input, for each root on the command line. That takes two billion
+// answers for each trick, so it's a program, which is optimized, and not a test. With no roots, it
+// does that for the default trick, and tries a sample of the constants for many others.
+import error
+import parallel
+import /src/float16 { Normal, decode, first_normal, normal_count }
+import /src/scorer { Score, Scorer }
+import /src/search { Range, search }
+import /src/trick { Root, Trick, accurate_root }
+
+const constant_count = 65_536
+
+// A prime, so that the sample falls at all positions in an octave.
+const sample_stride = 251
+
+// These include the roots at which a run first fills an octave, and first holds every input.
+const sampled_roots: List<Root> = [
+  1,
+  2,
+  3,
+  4,
+  5,
+  7,
+  10,
+  33,
+  100,
+  127,
+  128,
+  1000,
+  2047,
+  2048,
+  2049,
+  5000,
+  30_719,
+  30_720,
+  100_000,
+  1 << 30,
+  1 << 46,
+]
+
+type Audit { trick: Trick, scorer: Scorer, accurate_roots: List<F64> }
+
+fn main() {
+  if Env.args().is_empty() {
+    Audit.new(Trick { root: 2 }).check_all()
+    for root in sampled_roots {
+      for is_refined in [false, true] { Audit.new(Trick { root, is_refined }).check_sample() }
+    }
+  }
+
+  for word in Env.args() {
+    number = word.to_int() else fail error.other("a root is a whole number")
+    root = Root.of(number) else fail error.other("a root is 1 or more")
+    for is_refined in [false, true] { Audit.new(Trick { root, is_refined }).check_all() }
+  }
+}
+
+fn Audit.new(trick: Trick) -> Audit {
+  accurate_roots =
+    List.filled_by(normal_count, at => accurate_root(decode(input_at(at)), trick.root))
+
+  Audit { trick, scorer: Scorer.new(trick), accurate_roots }
+}
+
+fn Audit.check_all(self) {
+  scores = parallel.filled_by(constant_count, magic => @check_constant(u16(magic)))
+  @check_searches(scores)
+}
+
+fn Audit.check_sample(self) {
+  _ = parallel.filled_by(constant_count / sample_stride, step => {
+    @check_constant(@trick.estimate() +% u16(step * sample_stride))
+  })
+}
+
+// Returns the constant's true score.
+fn Audit.check_constant(self, magic: u16) -> Score {
+  errors = List.filled_by(normal_count, at => @error(magic, input_at(at)))
+  var score = Score { magic, error: 0.0, worst_input: first_normal }
+  for at, found in errors {
+    if found > score.error {
+      score = Score { magic, error: found, worst_input: input_at(at) }
+    }
+  }
+
+  if @scorer.score(magic, score.error) != :scored(score) { @refute("the score isn't {score}") }
+  score
+}
+
+// Tries every radius, and so every search that a command line can ask for.
+fn Audit.check_searches(self, scores: [Score]) {
+  var best = scores[@trick.estimate()]
+  for radius in 0..constant_count {
+    range = Range.around(@trick.estimate(), radius)
+    if scores[range.low].error <= best.error { best = scores[range.low] }
+    if scores[range.high].error < best.error { best = scores[range.high] }
+    findings = search(@scorer, range)
+    if findings.winner != best { @refute("the winner of {range} isn't {best}") }
+    for score in findings.finishers {
+      if score != scores[score.magic] { @refute("{range} has the untrue {score}") }
+    }
+  }
+}
+
+fn Audit.error(self, magic: u16, input: Normal) -> F64 {
+  accurate = @accurate_roots[input - first_normal]
+  answer = decode(@trick.apply(magic, input))
+  if answer.is_finite() { (answer - accurate).abs() / accurate } else { F64.infinity() }
+}
+
+fn Audit.refute(self, finding: Str) { fail error.other("for {@trick}, {finding}") }
+
+fn input_at(position: Int) -> Normal { u16(first_normal + position) }
