@@ -10,7 +10,7 @@
 // So if the runs are cut at each new exponent and each peak, a piece's ends bound its middle.
 import ./float16 { Normal, decode, encode, first_normal, last_normal, octave, significand }
 import ./scales { Scales }
-import ./trick { Trick, unrounded_step }
+import ./trick { Trick, true_error, unrounded_step }
 
 // The errors of one constant. The scales have to be for the trick's root.
 pub data Curve { trick: Trick, scales: read Scales, magic: u16 }
@@ -34,15 +34,48 @@ pub fn Point.error(self) -> F64 { rough_error(@answer, @scale) }
 // The runs from one cut to the next, by their quotients. `error` is the larger of its end runs'.
 pub data Piece { first: u16, last: u16, error: F64, bound: F64 }
 
+pub spec fn Curve.error_at(self, input: u16) -> F64 { true_error(@trick, @magic, input) }
+
+// Some positive normal has this quotient.
+pub spec fn Curve.has_quotient(self, quotient: Int) -> Bool {
+  first_normal / @trick.root <= quotient <= last_normal / @trick.root
+}
+
+pub spec fn Curve.has_run(self, run: Run) -> Bool {
+  @has_quotient(run.quotient) and identical(run, @run(run.quotient))
+}
+
+pub spec fn Curve.has_point(self, point: Point) -> Bool {
+  identical(point.answer, decode(@trick.apply(@magic, point.input)))
+    and identical(point.scale, @scales.at(point.input))
+}
+
+// Both points are in the run, and in order.
+pub spec fn Curve.has_points(self, run: Run, left: Point, right: Point) -> Bool {
+  @has_run(run)
+    and @has_point(left)
+    and @has_point(right)
+    and run.first <= left.input <= right.input <= run.last
+}
+
+pub spec fn Curve.has_piece(self, piece: Piece) -> Bool {
+  @has_quotient(piece.first) and @has_quotient(piece.last)
+}
+
 // Reserving this many keeps the list in one block of the heap, and so spares some page faults.
 const usual_piece_count = 64
 
 // Cuts the runs into pieces. It stops early at one with an infinite error at an end, since no input
 // after that can be the first with the worst error.
 pub simd fn Curve.pieces(self) -> List<Piece> {
+  claim every piece in result { @has_piece(piece) }
+
   var pieces = List<Piece>(), quotient = Int(first_normal) / @trick.root
   pieces.reserve(usual_piece_count)
   loop {
+    invariant @has_quotient(quotient)
+    invariant every piece in pieces { @has_piece(piece) }
+
     left = @run(quotient)
     further = @runs_to_next_cut(left)
     right = if further > 0 { @run(quotient + further) } else { left }
@@ -56,6 +89,9 @@ pub simd fn Curve.pieces(self) -> List<Piece> {
 
 // A run that spans two exponents gets 0 or less, so it's a piece by itself.
 fn Curve.runs_to_next_cut(self, run: Run) -> Int {
+  proved require @has_run(run)
+  claim if result > 0 { @has_quotient(run.quotient + result) }
+
   root = @trick.root
   guess = @magic -% u16(run.quotient)
   to_octave_end = (run.quotient * root + 1).round_up(octave) / root - 1 - run.quotient
@@ -71,6 +107,14 @@ fn Curve.runs_to_next_cut(self, run: Run) -> Int {
 }
 
 pub fn Curve.run(self, quotient: Int) -> Run {
+  claim result.quotient == quotient
+
+  // It has just the inputs with that quotient.
+  claim if @has_quotient(quotient) { result.first <= result.last }
+  claim every input: Normal {
+    (result.first <= input <= result.last) == (input / @trick.root == quotient)
+  }
+
   start = quotient * @trick.root
   first: Normal = u16(max(start, Int(first_normal)))
   last: Normal = u16(min(start + @trick.root - 1, Int(last_normal)))
@@ -86,13 +130,18 @@ pub fn Curve.run(self, quotient: Int) -> Run {
   Run { quotient, first, last, guess, power, first_scale, last_scale, error }
 }
 
-// The input has to be in the run.
 pub fn Curve.answer(self, run: Run, input: Normal) -> F64 {
+  proved require @has_run(run) and run.first <= input <= run.last
+  claim identical(result, decode(@trick.apply(@magic, input)))
+
   unrounded = @unrounded(run.guess, run.power, input)
   if @trick.is_refined { decode(encode(unrounded)) } else { unrounded }
 }
 
 pub fn Curve.point(self, run: Run, input: Normal) -> Point {
+  proved require @has_run(run) and run.first <= input <= run.last
+  claim result.input == input and @has_point(result)
+
   Point { input, answer: @answer(run, input), scale: @scales.at(input) }
 }
 

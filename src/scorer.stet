@@ -6,16 +6,11 @@
 import ./bounds { Curve, Piece, Point, Run }
 import ./float16 { Normal, decode, first_normal, last_normal, normal_count }
 import ./scales { Scales }
-import ./trick { RelativeError, Trick, accurate_root, relative_error }
+import ./trick { RelativeError, Trick, accurate_root, relative_error, true_error }
 
 pub data Score { magic: u16, error: RelativeError, worst_input: Normal }
 
 pub type Outcome = scored(Score) | dropped_at(Normal)
-
-// One answer's error, with its accurate root worked out afresh.
-pub spec fn true_error(trick: Trick, magic: u16, input: u16) -> F64 {
-  relative_error(decode(trick.apply(magic, input)), accurate_root(decode(input), trick.root))
-}
 
 // The worst input has the score's error, and no positive normal has more.
 pub spec fn is_true_score(trick: Trick, score: Score) -> Bool {
@@ -48,10 +43,12 @@ pub fn Scorer.new(trick: Trick) -> Scorer {
 // since the constant might then win a tie.
 pub fn Scorer.score(self, magic: u16, limit: RelativeError) -> Outcome {
   claim if result is :scored(score) { score.magic == magic and score.error <= limit }
-  tested claim match result {
-    :scored(score) => is_true_score(@trick, score)
+  claim match result {
+    :scored(score) => true_error(@trick, magic, score.worst_input) >= score.error
     :dropped_at(input) => true_error(@trick, magic, input) > limit
   }
+
+  tested claim if result is :scored(score) { is_true_score(@trick, score) }
 
   curve = Curve { trick: @trick, scales: @scales, magic }
   var trial = Trial { curve, limit, worst_error: 0.0, worst_input: last_normal }
@@ -62,6 +59,10 @@ pub fn Scorer.score(self, magic: u16, limit: RelativeError) -> Outcome {
 
 // One constant's scoring, partway through.
 type Trial { curve: Curve, limit: RelativeError, worst_error: RelativeError, worst_input: Normal }
+  claim @worst_error <= @curve.error_at(@worst_input)
+  claim every method {
+    identical(@curve, old @curve) and identical(@limit, old @limit)
+  }
 
 fn Trial.is_dropped(self) -> Bool { @worst_error > @limit }
 
@@ -70,8 +71,13 @@ fn Trial.would_replace(self, error: F64, input: u16) -> Bool {
   (error > @worst_error or (error == @worst_error and input < @worst_input)) and not @is_dropped()
 }
 
-// The root has to be so large that all the inputs are in one run.
 fn Trial.try_each(edit self, accurate_roots: [F64]) {
+  proved require @curve.trick.root > last_normal  // So all the inputs are in one run.
+  proved require accurate_roots.size == normal_count
+  proved require every at in 0..normal_count {
+    identical(accurate_roots[at], accurate_root(decode(u16(first_normal + at)), @curve.trick.root))
+  }
+
   run = @curve.run(0)
   for at, accurate in accurate_roots {
     input: Normal = u16(first_normal + at)
@@ -96,6 +102,8 @@ fn Trial.try_pieces(edit self) {
 }
 
 fn Trial.try_piece(edit self, piece: Piece) {
+  proved require @curve.has_piece(piece)
+
   left = @curve.run(piece.first)
   if not @would_replace(piece.bound, left.first) { return }
   if piece.last == piece.first { return @try_run(left) }
@@ -107,6 +115,8 @@ fn Trial.try_piece(edit self, piece: Piece) {
 }
 
 fn Trial.try_between_runs(edit self, left: Run, right: Run) {
+  proved require @curve.has_run(left) and @curve.has_run(right)
+
   if right.quotient - left.quotient < 2 { return }
   if not @would_replace(@curve.bound_over_runs(left, right), left.last) { return }
   middle = @curve.run((left.quotient + right.quotient) / 2)
@@ -121,6 +131,8 @@ fn Trial.try_between_runs(edit self, left: Run, right: Run) {
 }
 
 fn Trial.try_run(edit self, run: Run) {
+  proved require @curve.has_run(run)
+
   if not @would_replace(@curve.bound_over_runs(run, run), run.first) { return }
   first = @curve.point(run, run.first)
   @try_point(first)
@@ -131,6 +143,8 @@ fn Trial.try_run(edit self, run: Run) {
 }
 
 fn Trial.try_between_points(edit self, run: Run, left: Point, right: Point) {
+  proved require @curve.has_points(run, left, right)
+
   if right.input - left.input < 2 { return }
   if left.answer == right.answer { return @try_from_ends(run, left, right) }
   if not @would_replace(@curve.bound_over_points(left, right), left.input) { return }
@@ -142,9 +156,13 @@ fn Trial.try_between_points(edit self, run: Run, left: Point, right: Point) {
 
 // Where the answer doesn't change, the worst errors are next to the ends, so this works inward.
 fn Trial.try_from_ends(edit self, run: Run, first: Point, last: Point) {
+  proved require @curve.has_points(run, first, last)
+
   var left = first, right = last
   while right.input - left.input >= 2
       and @would_replace(@curve.bound_over_points(left, right), left.input) {
+    invariant @curve.has_points(run, left, right)
+
     if right.error() > left.error() {
       right = @curve.point(run, right.input - 1)
       @try_point(right)
@@ -156,11 +174,15 @@ fn Trial.try_from_ends(edit self, run: Run, first: Point, last: Point) {
 }
 
 fn Trial.try_point(edit self, point: Point) {
+  proved require @curve.has_point(point)
+
   if not @would_replace(@curve.bound_at(point), point.input) { return }
   accurate = accurate_root(decode(point.input), @curve.trick.root)
   @record(point.input, relative_error(point.answer, accurate))
 }
 
 fn Trial.record(edit self, input: Normal, error: RelativeError) {
+  proved require error == @curve.error_at(input)
+
   if @would_replace(error, input) { (@worst_error, @worst_input) = (error, input) }
 }

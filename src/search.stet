@@ -1,8 +1,8 @@
 // The search for the constant with the least worst-case error.
 import ./float16 { Normal }
-import ./scorer { Score, Scorer, is_true_score, true_error }
+import ./scorer { Score, Scorer, is_true_score }
 import ./survivors { Side, Survivors, Suspect }
-import ./trick { Trick }
+import ./trick { Trick, true_error }
 
 // Both ends are included.
 pub data Range { low: u16, high: u16 } where low <= high

@@ -54,3 +54,9 @@ pub fn relative_error(answer: F64, accurate: F64) -> RelativeError {
   // A NaN is never greater than anything, so it would slip past every test for the worst error.
   if error.is_nan() { F64.infinity() } else { error }
 }
+
+// One answer's error, with its accurate root worked out afresh.
+pub spec fn true_error(trick: Trick, magic: u16, input: u16) -> F64 {
+  answer = float16.decode(trick.apply(magic, input))
+  relative_error(answer, accurate_root(float16.decode(input), trick.root))
+}
