@@ -31,6 +31,37 @@ spec fn cannot_beat(trick: Trick, rival: u16, winner: Score) -> Bool {
   }
 }
 
+// The search takes the levels from the highest down. Only the low end is at level 16.
+spec fn Range.level_of(self, magic: u16) -> Int {
+  opaque
+
+  claim 0 <= result <= 16 and (result == 16) == (magic == @low)
+
+  (magic -% @low).trailing_zeros()
+}
+
+// The search comes to the constant before it comes to `next`, which is at this level.
+spec fn Range.is_before(self, magic: u16, level: Int, next: Int) -> Bool {
+  @low <= magic <= @high
+    and (@level_of(magic) > level or (@level_of(magic) == level and magic < next))
+}
+
+spec fn has_no_repeats(scores: [Score]) -> Bool {
+  every j in 0..scores.size {
+    every i in 0..j { scores[i].magic != scores[j].magic }
+  }
+}
+
+// These are just the full scores that the scorer has returned so far.
+spec fn are_the_full_scores(scores: [Score]) -> Bool {
+  (every score in scores {
+    any Scorer.score returned outcome { outcome == :scored(score) }
+  })
+    and every Scorer.score returned outcome {
+      if outcome is :scored(score) { scores.has(score) }
+    }
+}
+
 pub fn search(scorer: Scorer, range: Range) -> Findings {
   // The winner is the one that trying every constant in full would pick.
   claim range.low <= result.winner.magic <= range.high
@@ -38,11 +69,19 @@ pub fn search(scorer: Scorer, range: Range) -> Findings {
     if range.low <= rival <= range.high { cannot_beat(scorer.trick, rival, result.winner) }
   }
 
-  // Both reported errors are true maximums, and no finisher is poorer than the poorest.
+  // Both reported errors are true maximums.
   tested claim is_true_score(scorer.trick, result.winner)
     and is_true_score(scorer.trick, result.poorest)
-  claim result.finishers.has(result.poorest)
-  claim every score in result.finishers { score.error <= result.poorest.error }
+
+  // The finishers are the constants that were fully scored, each once.
+  claim are_the_full_scores(result.finishers) and has_no_repeats(result.finishers)
+  claim every score in result.finishers { range.low <= score.magic <= range.high }
+
+  // The winner and the poorest are the best and the worst of them.
+  claim result.finishers.has(result.winner) and result.finishers.has(result.poorest)
+  claim every score in result.finishers {
+    result.winner.error <= score.error <= result.poorest.error
+  }
 
   // Nobody is told of a finite error by a winner that gives NaN or infinity for some input.
   tested claim if result.winner.error.is_finite() {
@@ -58,12 +97,14 @@ pub fn search(scorer: Scorer, range: Range) -> Findings {
   // shorter ones. In plain order, each constant up to the winner would beat the one before it, and
   // so would be scored in full.
   for level in reverse 0..16 {
-    invariant contest.winner.error <= first.error
-    invariant every score in contest.finishers { score.error <= first.error }
+    invariant contest.finishers[0] == first and are_the_full_scores(contest.finishers)
+    invariant every score in contest.finishers { range.is_before(score.magic, level - 1, 0) }
 
     var magic = range.first_at_level(level, range.low)
     while magic <= range.high and contest.first_survivor_from(magic) is some(survivor) {
-      invariant contest.winner.error <= first.error
+      invariant magic >= range.low and (magic > range.high or range.level_of(u16(magic)) == level)
+      invariant contest.finishers[0] == first and are_the_full_scores(contest.finishers)
+      invariant every score in contest.finishers { range.is_before(score.magic, level, magic) }
 
       if survivor == magic { contest.enter(scorer, u16(magic)) }
       magic = range.first_at_level(level, max(survivor, magic + 1))
@@ -78,6 +119,16 @@ pub fn search(scorer: Scorer, range: Range) -> Findings {
 // the first that isn't below `from`, which may be past the high end.
 fn Range.first_at_level(self, level: Int, from: Int) -> Int {
   require 0 <= level < 16
+  proved require @low <= from <= 0x10000
+  claim result >= from and (result > 0xffff or @level_of(u16(result)) == level)
+
+  // No constant of the level is passed over.
+  claim every magic: u16 {
+    if from <= magic < result { @level_of(magic) != level }
+  } by {
+    unfold @level_of(magic)
+    cases level
+  }
 
   stride = 1 << level
   @low + ((((from - @low + stride - 1) >> level) | 1) << level)
@@ -92,6 +143,8 @@ type Contest {
   for_too_small: Suspect,
   for_too_large: Suspect,
 }
+  claim @finishers.has(@winner) and has_no_repeats(@finishers)
+  claim every score in @finishers { @winner.error <= score.error <= @finishers[0].error }
 
 fn Contest.new(trick: Trick, first: Score) -> Contest {
   suspect = Suspect.new(trick, first.worst_input)
@@ -113,6 +166,8 @@ fn Contest.first_survivor_from(self, magic: Int) -> Int? {
 
 // Drops the candidate, or else scores it in full.
 fn Contest.enter(edit self, scorer: Scorer, magic: u16) {
+  proved require every score in @finishers { score.magic != magic }
+
   for suspect in [@for_too_small, @for_too_large] {
     miss = suspect.miss(scorer.trick, magic)
     if miss.error > @winner.error { return @drop(magic, miss.side) }

@@ -47,6 +47,7 @@ data Window { low: Int, high: Int }
 // The constants that might have an error under 100%. Guesses can't change sign from one input to
 // the next without passing through NaN, so there's a window of constants for each sign.
 pub type Survivors { positive: Window, negative: Window }
+  claim @positive.high <= 0xffff and @negative.high <= 0xffff
 
 pub fn Survivors.new(trick: Trick) -> Survivors {
   low = Int(last_normal) / trick.root
