@@ -2,6 +2,7 @@
 //
 // It follows IEEE 754 in all but its bias: an exponent field of 0 holds zero and the subnormals,
 // and one of 15 holds infinity and NaN.
+part lemmas/float16
 
 pub const mantissa_bits = 11
 
@@ -33,6 +34,9 @@ const extra_bias: u64 = (1023 - bias) << 52
 
 // Returns the number that these bits stand for, which an F64 always holds exactly.
 pub fn decode(bits: u16) -> F64 {
+  claim result.is_finite() == ((bits & ~sign_bit) <= last_normal)
+  claim if result.is_finite() { -128.0 <= result <= 128.0 }
+
   unsigned = bits & ~sign_bit
   magnitude = if unsigned < first_normal {
     F64(unsigned) * subnormal_step
@@ -69,9 +73,15 @@ pub fn max_rounding(magnitude: F64) -> F64 {
 }
 
 fn encode_magnitude(magnitude: F64) -> u16 {
+  proved require magnitude >= 0.0
+  claim result <= infinity_bits
+  claim never panics
+
   if magnitude >= 128.0 { return infinity_bits }
   if magnitude < smallest_normal {
+    prove 0.0 <= magnitude / subnormal_step <= F64(octave)
     steps = (magnitude / subnormal_step).round_half_even()
+    prove 0.0 <= steps <= F64(octave)
     return u16(steps.to_int(0, octave) else panic("a subnormal is under an octave of steps"))
   }
 

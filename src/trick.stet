@@ -15,6 +15,9 @@ pub data Trick { root: Root, is_refined: Bool = false }
 
 // Returns the bits of the trick's answer for the float with these bits.
 pub fn Trick.apply(self, magic: u16, input: u16) -> u16 {
+  claim never panics
+  claim terminates
+
   guess = @guess(magic, input)
   if @is_refined { newton_step(guess, input, @root) } else { guess }
 }

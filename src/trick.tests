@@ -62,7 +62,6 @@ test "an answer that isn't finite has an infinite error" {
   expect relative_error(answer, 4.0) == F64.infinity()
 }
 
-// The proofs take for granted that the trick returns.
 test "the trick answers for any constant and any bits" (trick: Trick, magic: u16, input: u16) {
   _ = trick.apply(magic, input)
 }
