@@ -8,9 +8,11 @@
 // 3. While neither the input's exponent nor the guess's changes, the ratio's logarithm is concave
 //    from run to run, with its peak where their significands are equal.
 // So if the runs are cut at each new exponent and each peak, a piece's ends bound its middle.
+part lemmas/bounds
+
 import ./float16 { Normal, decode, encode, first_normal, last_normal, octave, significand }
 import ./scales { Scales }
-import ./trick { Trick, true_error, unrounded_step }
+import ./trick { Trick, accurate_root, is_moderate, relative_error, true_error, unrounded_step }
 
 // The errors of one constant. The scales have to be for the trick's root.
 pub data Curve { trick: Trick, scales: read Scales, magic: u16 }
@@ -35,6 +37,13 @@ pub fn Point.error(self) -> F64 { rough_error(@answer, @scale) }
 pub data Piece { first: u16, last: u16, error: F64, bound: F64 }
 
 pub spec fn Curve.error_at(self, input: u16) -> F64 { true_error(@trick, @magic, input) }
+
+// No input from the first to the last has an error above the bound.
+pub spec fn Curve.is_bounded(self, first: u16, last: u16, bound: F64) -> Bool {
+  every input: Normal {
+    if first <= input <= last { @error_at(input) <= bound }
+  }
+}
 
 // Some positive normal has this quotient.
 pub spec fn Curve.has_quotient(self, quotient: Int) -> Bool {
@@ -165,7 +174,14 @@ pub fn Curve.bound_over_runs(self, left: Run, right: Run) -> F64 {
   error + float16.max_rounding(@padded(largest_answer)) * right.last_scale
 }
 
-pub fn Curve.bound_at(self, point: Point) -> F64 { @padded(point.error()) }
+pub fn Curve.bound_at(self, point: Point) -> F64 {
+  claim if @scales.fit(@trick.root) and @has_point(point) { @error_at(point.input) <= result } by {
+    accurate = accurate_root(decode(point.input), @trick.root)
+    padding_is_enough(self, point.answer, accurate, point.scale, point.scale, point.error())
+  }
+
+  @padded(point.error())
+}
 
 // Covers both points and those between them, which have to be in one run.
 pub fn Curve.bound_over_points(self, left: Point, right: Point) -> F64 {

@@ -32,10 +32,12 @@ const subnormal_step = smallest_normal / F64(octave)
 const extra_mantissa_bits = 52 - mantissa_bits
 const extra_bias: u64 = (1023 - bias) << 52
 
+pub spec fn is_in_range(number: F64) -> Bool { -128.0 <= number <= 128.0 or not number.is_finite() }
+
 // Returns the number that these bits stand for, which an F64 always holds exactly.
 pub fn decode(bits: u16) -> F64 {
   claim result.is_finite() == ((bits & ~sign_bit) <= last_normal)
-  claim if result.is_finite() { -128.0 <= result <= 128.0 }
+  claim is_in_range(result)
 
   unsigned = bits & ~sign_bit
   magnitude = if unsigned < first_normal {

@@ -1,6 +1,6 @@
 // A quick x^(1/root), for bounds. It takes two small tables and a cubic, and no call of `pow`.
-import ./float16 { Normal, bias, first_normal, normal_count, octave }
-import ./trick { Root }
+import ./float16 { Normal, bias, decode, first_normal, normal_count, octave }
+import ./trick { Root, accurate_root, is_moderate }
 
 const octave_count = normal_count / octave
 
@@ -23,6 +23,29 @@ pub type Scales {
 
   // No scale is off by this share of itself.
   pub readonly tolerance: F64,
+}
+  claim 2e-15 <= @tolerance <= 1e-7
+
+// To within the tolerance, the accurate root's reciprocal is between the two scales.
+pub spec fn Scales.enclose(self, accurate: F64, low: F64, high: F64) -> Bool {
+  is_moderate(accurate)
+    and is_moderate(low)
+    and is_moderate(high)
+    and low * accurate - 1.0 < @tolerance
+    and 1.0 - high * accurate < @tolerance
+}
+
+// A premise of the proofs, which can't follow `pow` or `exp2`. test/scales.stet checks it.
+pub spec fn Scales.fit(self, root: Root) -> Bool {
+  every low: Normal {
+    every input: Normal {
+      every high: Normal {
+        if low <= input <= high {
+          @enclose(accurate_root(decode(input), root), @at(low), @at(high))
+        }
+      }
+    }
+  }
 }
 
 pub fn Scales.new(root: Root) -> Scales {

@@ -52,7 +52,7 @@ pub fn accurate_root(x: F64, root: Root) -> F64 { x.pow(-1.0 / F64(root)) }
 pub fn relative_error(answer: F64, accurate: F64) -> RelativeError {
   claim if not answer.is_finite() { result == F64.infinity() }
 
-  error = ((answer - accurate) / accurate).abs()
+  error = (answer - accurate).abs() / accurate.abs()
 
   // A NaN is never greater than anything, so it would slip past every test for the worst error.
   if error.is_nan() { F64.infinity() } else { error }
@@ -62,4 +62,19 @@ pub fn relative_error(answer: F64, accurate: F64) -> RelativeError {
 pub spec fn true_error(trick: Trick, magic: u16, input: u16) -> F64 {
   answer = float16.decode(trick.apply(magic, input))
   relative_error(answer, accurate_root(float16.decode(input), trick.root))
+}
+
+// Every root of a positive normal is in this range, and so is its reciprocal.
+pub spec fn is_moderate(number: F64) -> Bool { 0.007 <= number <= 129.0 }
+
+pub proof fn error_grows_outward(near: F64, far: F64, accurate: F64) {
+  require is_moderate(accurate)
+  claim if far <= near <= accurate or accurate <= near <= far {
+    relative_error(near, accurate) <= relative_error(far, accurate)
+  }
+}
+
+pub proof fn zero_is_wholly_wrong(answer: F64, accurate: F64) {
+  require is_moderate(accurate)
+  claim if answer == 0.0 { relative_error(answer, accurate) == 1.0 }
 }

@@ -1,0 +1,122 @@
+part of bounds
+
+pub proof fn points_bound_their_span(curve: Curve, run: Run, left: Point, right: Point) {
+  require curve.has_points(run, left, right)
+  claim if curve.scales.fit(curve.trick.root) {
+    curve.is_bounded(left.input, right.input, curve.bound_over_points(left, right))
+  }
+
+  if curve.scales.fit(curve.trick.root) {
+    prove every input: Normal {
+      if left.input <= input <= right.input {
+        curve.error_at(input) <= curve.bound_over_points(left, right)
+      }
+    } by {
+      accurate = accurate_root(decode(input), curve.trick.root)
+      answers_move_one_way(curve, run, left.input, input, right.input)
+      points_bound_an_answer(curve, left, right, curve.answer(run, input), accurate)
+    }
+  }
+}
+
+// An end that isn't finite says nothing about the number.
+spec fn is_between(number: F64, a: F64, b: F64) -> Bool {
+  a <= number <= b or b <= number <= a or not a.is_finite() or not b.is_finite()
+}
+
+proof fn answers_move_one_way(curve: Curve, run: Run, low: Normal, input: Normal, high: Normal) {
+  require curve.has_run(run), run.first <= low <= input <= high <= run.last
+  claim is_between(curve.answer(run, input), curve.answer(run, low), curve.answer(run, high))
+
+  if not curve.trick.is_refined { return }
+  first = curve.unrounded(run.guess, run.power, low)
+  middle = curve.unrounded(run.guess, run.power, input)
+  last = curve.unrounded(run.guess, run.power, high)
+  float16.decoding_keeps_order(low, input)
+  float16.decoding_keeps_order(input, high)
+  steps_move_one_way(
+    run.guess,
+    run.power,
+    decode(low),
+    decode(input),
+    decode(high),
+    curve.trick.root,
+  )
+  if first <= middle <= last {
+    float16.rounding_keeps_order(first, middle)
+    float16.rounding_keeps_order(middle, last)
+  } else if last <= middle <= first {
+    float16.rounding_keeps_order(last, middle)
+    float16.rounding_keeps_order(middle, first)
+  }
+}
+
+proof fn steps_move_one_way(y: F64, power: F64, low: F64, x: F64, high: F64, root: trick.Root) {
+  require 0.0 < low <= x <= high <= 128.0
+  claim is_between(
+    unrounded_step(y, power, x, root),
+    unrounded_step(y, power, low, root),
+    unrounded_step(y, power, high, root),
+  ) by {
+    cases y >= 0.0, power >= 0.0
+  }
+}
+
+proof fn points_bound_an_answer(
+  curve: Curve,
+  left: Point,
+  right: Point,
+  answer: F64,
+  accurate: F64,
+) {
+  require curve.scales.enclose(accurate, left.scale, right.scale)
+  require float16.is_in_range(left.answer), float16.is_in_range(right.answer)
+  require is_between(answer, left.answer, right.answer)
+  claim relative_error(answer, accurate) <= curve.bound_over_points(left, right)
+
+  with_left = larger(left.error(), rough_error(left.answer, right.scale))
+  with_right = larger(rough_error(right.answer, left.scale), right.error())
+  rough = larger(with_left, with_right)
+  padding_is_enough(curve, left.answer, accurate, left.scale, right.scale, rough)
+  padding_is_enough(curve, right.answer, accurate, left.scale, right.scale, rough)
+  trick.error_grows_outward(answer, left.answer, accurate)
+  trick.error_grows_outward(answer, right.answer, accurate)
+  trick.zero_is_wholly_wrong(answer, accurate)
+}
+
+proof fn padding_is_enough(
+  curve: Curve,
+  answer: F64,
+  accurate: F64,
+  low: F64,
+  high: F64,
+  rough: F64,
+) {
+  require curve.scales.enclose(accurate, low, high), float16.is_in_range(answer)
+  require rough >= rough_error(answer, low), rough >= rough_error(answer, high)
+  claim relative_error(answer, accurate) <= curve.padded(rough)
+
+  if answer.is_finite() {
+    scale = if 0.0 <= answer <= accurate { low } else { high }
+    prove relative_error(answer, accurate) <= curve.padded(rough_error(answer, scale)) by {
+      cases answer >= 0.0, answer <= accurate, answer * scale >= 1.0
+    }
+
+    padding_keeps_order(curve, rough_error(answer, scale), rough)
+  } else {
+    padding_keeps_order(curve, rough, rough)
+  }
+}
+
+proof fn padding_keeps_order(curve: Curve, low: F64, high: F64) {
+  require 0.0 <= low <= high
+  claim low <= curve.padded(low) <= curve.padded(high)
+
+  share = 5.0 * curve.scales.tolerance
+  prove 0.0 < share <= 1.0
+  prove 1.0 <= 1.0 + low <= 1.0 + high
+  prove 0.0 <= (1.0 + low) * share <= (1.0 + high) * share
+  prove low <= low + (1.0 + low) * share
+  prove curve.padded(low) <= low + (1.0 + high) * share
+  prove low + (1.0 + high) * share <= curve.padded(high)
+}
