@@ -67,8 +67,33 @@ pub spec fn Curve.has_points(self, run: Run, left: Point, right: Point) -> Bool 
     and run.first <= left.input <= right.input <= run.last
 }
 
+spec fn Curve.is_past_peak(self, run: Run) -> Bool {
+  significand(@trick.guess(@magic, run.last)) < significand(run.last)
+}
+
+// The runs are in order, with no new exponent or peak between them.
+pub spec fn Curve.is_uncut(self, left: Run, right: Run) -> Bool {
+  is_smooth = left.first / octave == right.last / octave
+    and @trick.guess(@magic, left.last) / octave == @trick.guess(@magic, right.last) / octave
+    and @is_past_peak(left) == @is_past_peak(right)
+
+  @has_run(left)
+    and @has_run(right)
+    and (left.quotient == right.quotient or (left.quotient < right.quotient and is_smooth))
+}
+
 pub spec fn Curve.has_piece(self, piece: Piece) -> Bool {
-  @has_quotient(piece.first) and @has_quotient(piece.last)
+  @has_quotient(piece.first)
+    and @has_quotient(piece.last)
+    and @is_uncut(@run(piece.first), @run(piece.last))
+    and identical(piece.bound, @bound_over_runs(@run(piece.first), @run(piece.last)))
+}
+
+// Each run before this one is in a piece.
+pub spec fn Curve.is_covered_below(self, end: Int, pieces: [Piece]) -> Bool {
+  every quotient in Int(first_normal) / @trick.root..end {
+    any piece in pieces { piece.first <= quotient <= piece.last }
+  }
 }
 
 // Reserving this many keeps the list in one block of the heap, and so spares some page faults.
@@ -78,11 +103,19 @@ const usual_piece_count = 64
 // after that can be the first with the worst error.
 pub simd fn Curve.pieces(self) -> List<Piece> {
   claim every piece in result { @has_piece(piece) }
+  claim result.last() is some(piece) and @is_covered_below(piece.last + 1, result)
+  claim if @scales.fit(@trick.root)
+      and result.last() is some(piece)
+      and @has_quotient(piece.last + 1) {
+    any input: Normal {
+      input / @trick.root <= piece.last and @error_at(input) == F64.infinity()
+    }
+  }
 
   var pieces = List<Piece>(), quotient = Int(first_normal) / @trick.root
   pieces.reserve(usual_piece_count)
   loop {
-    invariant @has_quotient(quotient)
+    invariant @has_quotient(quotient) and @is_covered_below(quotient, pieces)
     invariant every piece in pieces { @has_piece(piece) }
 
     left = @run(quotient)
@@ -90,6 +123,11 @@ pub simd fn Curve.pieces(self) -> List<Piece> {
     right = if further > 0 { @run(quotient + further) } else { left }
     error = larger(left.error, right.error)
     bound = @bound_over_runs(left, right)
+    proof {
+      infinite_error_is_real(self, left)
+      infinite_error_is_real(self, right)
+    }
+
     pieces.push(Piece { first: u16(left.quotient), last: u16(right.quotient), error, bound })
     if right.last == last_normal or error == F64.infinity() { return pieces }
     quotient = right.quotient + 1
@@ -100,6 +138,9 @@ pub simd fn Curve.pieces(self) -> List<Piece> {
 fn Curve.runs_to_next_cut(self, run: Run) -> Int {
   proved require @has_run(run)
   claim if result > 0 { @has_quotient(run.quotient + result) }
+  claim if result > 0 { @is_uncut(run, @run(run.quotient + result)) } by {
+    runs_step_evenly(self, run, @run(run.quotient + result), result)
+  }
 
   root = @trick.root
   guess = @magic -% u16(run.quotient)
@@ -116,10 +157,12 @@ fn Curve.runs_to_next_cut(self, run: Run) -> Int {
 }
 
 pub fn Curve.run(self, quotient: Int) -> Run {
+  proved require @has_quotient(quotient)
+  claim never panics
   claim result.quotient == quotient
 
   // It has just the inputs with that quotient.
-  claim if @has_quotient(quotient) { result.first <= result.last }
+  claim result.first <= result.last
   claim every input: Normal {
     (result.first <= input <= result.last) == (input / @trick.root == quotient)
   }
@@ -200,6 +243,8 @@ fn Curve.unrounded(self, guess: F64, power: F64, input: Normal) -> F64 {
 fn Curve.padded(self, rough: F64) -> F64 { rough + (1.0 + rough) * (5.0 * @scales.tolerance) }
 
 fn rough_error(answer: F64, scale: F64) -> F64 {
+  claim if -128.0 <= answer <= 128.0 and is_moderate(scale) { result.is_finite() }
+
   error = (answer * scale - 1.0).abs()
   if error.is_nan() { F64.infinity() } else { error }
 }

@@ -32,6 +32,11 @@ proof fn answers_move_one_way(curve: Curve, run: Run, low: Normal, input: Normal
   first = curve.unrounded(run.guess, run.power, low)
   middle = curve.unrounded(run.guess, run.power, input)
   last = curve.unrounded(run.guess, run.power, high)
+  prove identical(curve.answer(run, low), decode(encode(first)))
+  prove identical(curve.answer(run, input), decode(encode(middle)))
+  prove identical(curve.answer(run, high), decode(encode(last)))
+  prove first.is_finite() or not decode(encode(first)).is_finite()
+  prove last.is_finite() or not decode(encode(last)).is_finite()
   float16.decoding_keeps_order(low, input)
   float16.decoding_keeps_order(input, high)
   steps_move_one_way(
@@ -119,4 +124,51 @@ proof fn padding_keeps_order(curve: Curve, low: F64, high: F64) {
   prove low <= low + (1.0 + low) * share
   prove curve.padded(low) <= low + (1.0 + high) * share
   prove low + (1.0 + high) * share <= curve.padded(high)
+}
+
+proof fn infinite_error_is_real(curve: Curve, run: Run) {
+  require curve.has_run(run)
+  claim if curve.scales.fit(curve.trick.root) and run.error == F64.infinity() {
+    curve.error_at(run.first) == F64.infinity() or curve.error_at(run.last) == F64.infinity()
+  }
+
+  if not curve.scales.fit(curve.trick.root) { return }
+  infinite_rough_error_is_real(curve, run, run.first)
+  infinite_rough_error_is_real(curve, run, run.last)
+}
+
+proof fn infinite_rough_error_is_real(curve: Curve, run: Run, input: Normal) {
+  require curve.has_run(run), run.first <= input <= run.last, curve.scales.fit(curve.trick.root)
+
+  spec unrounded = curve.unrounded(run.guess, run.power, input)
+  spec scale = curve.scales.at(input)
+  claim if rough_error(unrounded, scale) == F64.infinity() {
+    curve.error_at(input) == F64.infinity()
+  }
+
+  prove curve.scales.enclose(accurate_root(decode(input), curve.trick.root), scale, scale)
+  if curve.answer(run, input).is_finite() { prove -128.0 <= unrounded <= 128.0 }
+}
+
+// What some steps from one run to the next do to the input and the guess, within their exponents.
+proof fn runs_step_evenly(curve: Curve, left: Run, right: Run, steps: Int) {
+  spec root = curve.trick.root
+  spec left_guess = curve.trick.guess(curve.magic, left.last)
+  spec right_guess = curve.trick.guess(curve.magic, right.last)
+
+  require curve.has_run(left), curve.has_run(right), right.quotient == left.quotient + steps
+  require 0 < steps <= left_guess % octave
+  require right.quotient < (left.quotient * root + 1).round_up(octave) / root
+
+  claim left.first / octave == right.last / octave and left_guess / octave == right_guess / octave
+  claim significand(right.last) == significand(left.last) + steps * root
+  claim significand(right_guess) == significand(left_guess) - steps
+
+  start = left.quotient * root
+  end = (start + 1).round_up(octave)
+  prove end == start / octave * octave + octave
+  prove start + steps * root + root <= end
+  prove left.first == start and left.last == start + root - 1
+  prove right.last == left.last + steps * root
+  prove right_guess == left_guess - steps
 }
