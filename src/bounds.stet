@@ -67,20 +67,43 @@ pub spec fn Curve.has_points(self, run: Run, left: Point, right: Point) -> Bool 
     and run.first <= left.input <= right.input <= run.last
 }
 
-spec fn Curve.is_past_peak(self, run: Run) -> Bool {
+// The first run and the last may be cut short, and their ends are then out of step with the
+// others'.
+fn Curve.is_whole(self, run: Run) -> Bool { Int(run.last) - run.first + 1 == @trick.root }
+
+fn Curve.is_past_peak(self, run: Run) -> Bool {
   significand(@trick.guess(@magic, run.last)) < significand(run.last)
 }
 
-// The runs are in order, with no new exponent or peak between them.
-pub spec fn Curve.is_uncut(self, left: Run, right: Run) -> Bool {
-  is_smooth = left.first / octave == right.last / octave
+// There's no new exponent or peak in these runs, or between them. Only claims and the audit ask.
+pub fn Curve.is_smooth(self, left: Run, right: Run) -> Bool {
+  left.first / octave == right.last / octave
+    and @is_whole(left)
+    and @is_whole(right)
     and @trick.guess(@magic, left.last) / octave == @trick.guess(@magic, right.last) / octave
     and @is_past_peak(left) == @is_past_peak(right)
+}
 
+pub spec fn Curve.is_uncut(self, left: Run, right: Run) -> Bool {
   @has_run(left)
     and @has_run(right)
-    and (left.quotient == right.quotient or (left.quotient < right.quotient and is_smooth))
+    and left.quotient <= right.quotient
+    and (left.quotient == right.quotient or @is_smooth(left, right))
 }
+
+// A premise of the proofs, which follows from the three facts above. test/audit.stet checks it.
+pub spec fn Curve.runs_are_bounded(self) -> Bool {
+  opaque
+  every left: Run {
+    every right: Run {
+      if @is_uncut(left, right) {
+        @is_bounded(left.first, right.last, @bound_over_runs(left, right))
+      }
+    }
+  }
+}
+
+pub spec fn Curve.premises_hold(self) -> Bool { @scales.fit(@trick.root) and @runs_are_bounded() }
 
 pub spec fn Curve.has_piece(self, piece: Piece) -> Bool {
   @has_quotient(piece.first)

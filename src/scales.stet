@@ -37,6 +37,7 @@ pub spec fn Scales.enclose(self, accurate: F64, low: F64, high: F64) -> Bool {
 
 // A premise of the proofs, which can't follow `pow` or `exp2`. test/scales.stet checks it.
 pub spec fn Scales.fit(self, root: Root) -> Bool {
+  opaque
   every low: Normal {
     every input: Normal {
       every high: Normal {

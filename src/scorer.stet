@@ -12,10 +12,13 @@ pub data Score { magic: u16, error: RelativeError, worst_input: Normal }
 
 pub type Outcome = scored(Score) | dropped_at(Normal)
 
-// The worst input has the score's error, and no positive normal has more.
+// The worst input has the score's error, no positive normal has more, and no lower one has as much.
 pub spec fn is_true_score(trick: Trick, score: Score) -> Bool {
   true_error(trick, score.magic, score.worst_input) == score.error
     and every input: Normal { true_error(trick, score.magic, input) <= score.error }
+    and every input: Normal {
+      if input < score.worst_input { true_error(trick, score.magic, input) < score.error }
+    }
 }
 
 // Above this, all the accurate roots are so close to 1 that no bound can tell the inputs apart.
@@ -39,6 +42,13 @@ pub fn Scorer.new(trick: Trick) -> Scorer {
   Scorer { trick, scales: Scales.new(trick.root), accurate_roots }
 }
 
+// What the proofs take as given about the bounds. A root that's scored without them needs nothing.
+pub spec fn Scorer.premises_hold(self) -> Bool {
+  @trick.root > largest_bounded_root or every magic: u16 {
+    Curve { trick: @trick, scales: @scales, magic }.premises_hold()
+  }
+}
+
 // Gives up once it finds an input whose error exceeds the limit. Merely equaling it isn't enough,
 // since the constant might then win a tie.
 pub fn Scorer.score(self, magic: u16, limit: RelativeError) -> Outcome {
@@ -48,7 +58,7 @@ pub fn Scorer.score(self, magic: u16, limit: RelativeError) -> Outcome {
     :dropped_at(input) => true_error(@trick, magic, input) > limit
   }
 
-  tested claim if result is :scored(score) { is_true_score(@trick, score) }
+  claim if @premises_hold() and result is :scored(score) { is_true_score(@trick, score) }
 
   curve = Curve { trick: @trick, scales: @scales, magic }
   var trial = Trial { curve, limit, worst_error: 0.0, worst_input: last_normal }
@@ -63,12 +73,35 @@ type Trial { curve: Curve, limit: RelativeError, worst_error: RelativeError, wor
   claim every method {
     identical(@curve, old @curve) and identical(@limit, old @limit)
   }
+  claim every method {
+    @worst_error > old @worst_error
+      or (@worst_error == old @worst_error and @worst_input <= old @worst_input)
+  }
 
 fn Trial.is_dropped(self) -> Bool { @worst_error > @limit }
 
 // Says whether an error this large, at this input, would take the worst one's place.
 fn Trial.would_replace(self, error: F64, input: u16) -> Bool {
   (error > @worst_error or (error == @worst_error and input < @worst_input)) and not @is_dropped()
+}
+
+// No input from the first to the last would take the worst one's place.
+spec fn Trial.is_settled(self, first: Int, last: Int) -> Bool {
+  every input: Normal {
+    if first <= input <= last { not @would_replace(@curve.error_at(input), input) }
+  }
+}
+
+spec fn Trial.covers(self, first: Int, last: Int) -> Bool {
+  not @curve.premises_hold() or @is_settled(first, last)
+}
+
+spec fn Trial.covers_piece(self, piece: Piece) -> Bool {
+  not @curve.premises_hold() or every input: Normal {
+    if piece.first <= input / @curve.trick.root <= piece.last {
+      not @would_replace(@curve.error_at(input), input)
+    }
+  }
 }
 
 fn Trial.try_each(edit self, accurate_roots: [F64]) {
@@ -78,8 +111,12 @@ fn Trial.try_each(edit self, accurate_roots: [F64]) {
     identical(accurate_roots[at], accurate_root(decode(u16(first_normal + at)), @curve.trick.root))
   }
 
+  claim @is_settled(first_normal, last_normal)
+
   run = @curve.run(0)
   for at, accurate in accurate_roots {
+    invariant @is_settled(first_normal, first_normal + at - 1)
+
     input: Normal = u16(first_normal + at)
     @record(input, relative_error(@curve.answer(run, input), accurate))
     if @is_dropped() { return }
@@ -87,6 +124,8 @@ fn Trial.try_each(edit self, accurate_roots: [F64]) {
 }
 
 fn Trial.try_pieces(edit self) {
+  claim @covers(first_normal, last_normal)
+
   pieces = @curve.pieces()
 
   // The higher the worst error so far, the more is passed over, so the likeliest piece goes first.
@@ -97,13 +136,34 @@ fn Trial.try_pieces(edit self) {
 
   @try_piece(pieces[likeliest])
   for at, piece in pieces {
+    invariant @covers_piece(pieces[likeliest])
+    invariant every done in 0..at { @covers_piece(pieces[done]) }
+
+    proof bounds.piece_is_bounded(@curve, piece)
     if at != likeliest and piece.bound >= @worst_error { @try_piece(piece) }
+  }
+
+  spec end = pieces[pieces.size - 1].last
+  prove every input: Normal {
+    if @curve.premises_hold() and input / @curve.trick.root <= end {
+      not @would_replace(@curve.error_at(input), input)
+    }
+  } by {
+    prove @curve.has_quotient(input / @curve.trick.root)
+    prove any piece in pieces { piece.first <= input / @curve.trick.root <= piece.last }
+  }
+
+  prove every input: Normal { @curve.has_quotient(input / @curve.trick.root) }
+  prove every input: Normal {
+    (input / @curve.trick.root <= end) == (input <= @curve.run(end).last)
   }
 }
 
 fn Trial.try_piece(edit self, piece: Piece) {
   proved require @curve.has_piece(piece)
+  claim @covers_piece(piece)
 
+  proof bounds.piece_is_bounded(@curve, piece)
   left = @curve.run(piece.first)
   if not @would_replace(piece.bound, left.first) { return }
   if piece.last == piece.first { return @try_run(left) }
@@ -115,11 +175,14 @@ fn Trial.try_piece(edit self, piece: Piece) {
 }
 
 fn Trial.try_between_runs(edit self, left: Run, right: Run) {
-  proved require @curve.has_run(left) and @curve.has_run(right)
+  proved require @curve.is_uncut(left, right)
+  claim @covers(left.last + 1, right.first - 1)
 
   if right.quotient - left.quotient < 2 { return }
+  proof bounds.runs_bound_their_span(@curve, left, right)
   if not @would_replace(@curve.bound_over_runs(left, right), left.last) { return }
   middle = @curve.run((left.quotient + right.quotient) / 2)
+  proof bounds.halves_are_uncut(@curve, left, middle, right)
   @try_run(middle)
   if right.error > left.error {
     @try_between_runs(middle, right)
@@ -132,7 +195,9 @@ fn Trial.try_between_runs(edit self, left: Run, right: Run) {
 
 fn Trial.try_run(edit self, run: Run) {
   proved require @curve.has_run(run)
+  claim @covers(run.first, run.last)
 
+  proof bounds.runs_bound_their_span(@curve, run, run)
   if not @would_replace(@curve.bound_over_runs(run, run), run.first) { return }
   first = @curve.point(run, run.first)
   @try_point(first)
@@ -144,9 +209,11 @@ fn Trial.try_run(edit self, run: Run) {
 
 fn Trial.try_between_points(edit self, run: Run, left: Point, right: Point) {
   proved require @curve.has_points(run, left, right)
+  claim @covers(left.input + 1, right.input - 1)
 
   if right.input - left.input < 2 { return }
   if left.answer == right.answer { return @try_from_ends(run, left, right) }
+  proof bounds.points_bound_their_span(@curve, run, left, right)
   if not @would_replace(@curve.bound_over_points(left, right), left.input) { return }
   middle = @curve.point(run, (left.input + right.input) / 2)
   @try_point(middle)
@@ -157,11 +224,13 @@ fn Trial.try_between_points(edit self, run: Run, left: Point, right: Point) {
 // Where the answer doesn't change, the worst errors are next to the ends, so this works inward.
 fn Trial.try_from_ends(edit self, run: Run, first: Point, last: Point) {
   proved require @curve.has_points(run, first, last)
+  claim @covers(first.input + 1, last.input - 1)
 
   var left = first, right = last
   while right.input - left.input >= 2
       and @would_replace(@curve.bound_over_points(left, right), left.input) {
     invariant @curve.has_points(run, left, right)
+    invariant @covers(first.input + 1, left.input) and @covers(right.input, last.input - 1)
 
     if right.error() > left.error() {
       right = @curve.point(run, right.input - 1)
@@ -171,10 +240,13 @@ fn Trial.try_from_ends(edit self, run: Run, first: Point, last: Point) {
       @try_point(left)
     }
   }
+
+  proof bounds.points_bound_their_span(@curve, run, left, right)
 }
 
 fn Trial.try_point(edit self, point: Point) {
   proved require @curve.has_point(point)
+  claim @covers(point.input, point.input)
 
   if not @would_replace(@curve.bound_at(point), point.input) { return }
   accurate = accurate_root(decode(point.input), @curve.trick.root)

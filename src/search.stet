@@ -69,9 +69,10 @@ pub fn search(scorer: Scorer, range: Range) -> Findings {
     if range.low <= rival <= range.high { cannot_beat(scorer.trick, rival, result.winner) }
   }
 
-  // Both reported errors are true maximums.
-  tested claim is_true_score(scorer.trick, result.winner)
-    and is_true_score(scorer.trick, result.poorest)
+  // Each finisher's error is its true maximum, and is named at the lowest input that has it.
+  claim every score in result.finishers {
+    if scorer.premises_hold() { is_true_score(scorer.trick, score) }
+  }
 
   // The finishers are the constants that were fully scored, each once.
   claim are_the_full_scores(result.finishers) and has_no_repeats(result.finishers)
@@ -84,7 +85,7 @@ pub fn search(scorer: Scorer, range: Range) -> Findings {
   }
 
   // Nobody is told of a finite error by a winner that gives NaN or infinity for some input.
-  tested claim if result.winner.error.is_finite() {
+  claim if scorer.premises_hold() and result.winner.error.is_finite() {
     every input: Normal {
       float16.decode(scorer.trick.apply(result.winner.magic, input)).is_finite()
     }
@@ -98,12 +99,14 @@ pub fn search(scorer: Scorer, range: Range) -> Findings {
   // so would be scored in full.
   for level in reverse 0..16 {
     invariant contest.finishers[0] == first and are_the_full_scores(contest.finishers)
+    invariant contest.has_true_scores(scorer)
     invariant every score in contest.finishers { range.is_before(score.magic, level - 1, 0) }
 
     var magic = range.first_at_level(level, range.low)
     while magic <= range.high and contest.first_survivor_from(magic) is some(survivor) {
       invariant magic >= range.low and (magic > range.high or range.level_of(u16(magic)) == level)
       invariant contest.finishers[0] == first and are_the_full_scores(contest.finishers)
+      invariant contest.has_true_scores(scorer)
       invariant every score in contest.finishers { range.is_before(score.magic, level, magic) }
 
       if survivor == magic { contest.enter(scorer, u16(magic)) }
@@ -146,6 +149,10 @@ type Contest {
   claim @finishers.has(@winner) and has_no_repeats(@finishers)
   claim every score in @finishers { @winner.error <= score.error <= @finishers[0].error }
 
+spec fn Contest.has_true_scores(self, scorer: Scorer) -> Bool {
+  not scorer.premises_hold() or every score in @finishers { is_true_score(scorer.trick, score) }
+}
+
 fn Contest.new(trick: Trick, first: Score) -> Contest {
   suspect = Suspect.new(trick, first.worst_input)
   Contest {
@@ -167,6 +174,7 @@ fn Contest.first_survivor_from(self, magic: Int) -> Int? {
 // Drops the candidate, or else scores it in full.
 fn Contest.enter(edit self, scorer: Scorer, magic: u16) {
   proved require every score in @finishers { score.magic != magic }
+  claim if (old self).has_true_scores(scorer) { @has_true_scores(scorer) }
 
   for suspect in [@for_too_small, @for_too_large] {
     miss = suspect.miss(scorer.trick, magic)

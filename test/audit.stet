@@ -3,7 +3,9 @@
 // does that for the default trick, and tries a sample of the constants for many others.
 import error
 import parallel
-import /src/float16 { Normal, decode, first_normal, normal_count }
+import /src/bounds { Curve, Run }
+import /src/float16 { Normal, decode, first_normal, last_normal, normal_count }
+import /src/scales { Scales }
 import /src/scorer { Score, Scorer }
 import /src/search { Range, search }
 import /src/trick { Root, Trick, accurate_root }
@@ -38,7 +40,7 @@ const sampled_roots: List<Root> = [
   1 << 46,
 ]
 
-type Audit { trick: Trick, scorer: Scorer, accurate_roots: List<F64> }
+type Audit { trick: Trick, scales: Scales, scorer: Scorer, accurate_roots: List<F64> }
 
 fn main() {
   if Env.args().is_empty() {
@@ -59,7 +61,7 @@ fn Audit.new(trick: Trick) -> Audit {
   accurate_roots =
     List.filled_by(normal_count, at => accurate_root(decode(input_at(at)), trick.root))
 
-  Audit { trick, scorer: Scorer.new(trick), accurate_roots }
+  Audit { trick, scales: Scales.new(trick.root), scorer: Scorer.new(trick), accurate_roots }
 }
 
 fn Audit.check_all(self) {
@@ -76,6 +78,7 @@ fn Audit.check_sample(self) {
 // Returns the constant's true score.
 fn Audit.check_constant(self, magic: u16) -> Score {
   errors = List.filled_by(normal_count, at => @error(magic, input_at(at)))
+  @check_run_bounds(magic, errors)
   var score = Score { magic, error: 0.0, worst_input: first_normal }
   for at, found in errors {
     if found > score.error {
@@ -85,6 +88,38 @@ fn Audit.check_constant(self, magic: u16) -> Score {
 
   if @scorer.score(magic, score.error) != :scored(score) { @refute("the score isn't {score}") }
   score
+}
+
+// Checks the premise `Curve.runs_are_bounded`.
+fn Audit.check_run_bounds(self, magic: u16, errors: [F64]) {
+  curve = Curve { trick: @trick, scales: @scales, magic }
+  var stretch = List<Run>()
+  for quotient in Int(first_normal) / @trick.root..=Int(last_normal) / @trick.root {
+    run = curve.run(quotient)
+    if stretch.last() is some(previous) and not curve.is_smooth(previous, run) {
+      @check_stretch(curve, stretch, errors)
+      stretch.clear()
+    }
+
+    stretch.push(run)
+  }
+
+  @check_stretch(curve, stretch, errors)
+}
+
+// There are too many spans to try them all. But a bound only grows with its ends' errors and with
+// its width, so no span's is lower than that of one of its runs, with the least error on each side.
+fn Audit.check_stretch(self, curve: Curve, runs: [Run], errors: [F64]) {
+  var least_from = runs.map(run => run.error), least_so_far = F64.infinity()
+  for at in reverse 1..runs.size { least_from[at - 1] = min(least_from[at - 1], least_from[at]) }
+  for at, run in runs {
+    least_so_far = min(least_so_far, run.error)
+    (left, right) = (Run { ..run, error: least_so_far }, Run { ..run, error: least_from[at] })
+    bound = curve.bound_over_runs(left, right)
+    if not errors[run.first - first_normal..=run.last - first_normal].all(found => found <= bound) {
+      @refute("constant {curve.magic} exceeds a bound of {bound} in {run}")
+    }
+  }
 }
 
 // Tries every radius, and so every search that a command line can ask for.

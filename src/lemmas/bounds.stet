@@ -1,5 +1,40 @@
 part of bounds
 
+pub proof fn runs_bound_their_span(curve: Curve, left: Run, right: Run) {
+  require curve.is_uncut(left, right)
+  claim if curve.runs_are_bounded() {
+    curve.is_bounded(left.first, right.last, curve.bound_over_runs(left, right))
+  }
+
+  unfold curve.runs_are_bounded()
+}
+
+pub proof fn piece_is_bounded(curve: Curve, piece: Piece) {
+  require curve.has_piece(piece)
+  claim every input: Normal {
+    if curve.runs_are_bounded() and piece.first <= input / curve.trick.root <= piece.last {
+      curve.error_at(input) <= piece.bound
+    }
+  }
+
+  runs_bound_their_span(curve, curve.run(piece.first), curve.run(piece.last))
+}
+
+pub proof fn halves_are_uncut(curve: Curve, left: Run, middle: Run, right: Run) {
+  require curve.is_uncut(left, right), curve.has_run(middle)
+  require left.quotient < middle.quotient < right.quotient
+  claim curve.is_uncut(left, middle) and curve.is_uncut(middle, right)
+
+  left_guess = curve.trick.guess(curve.magic, left.last)
+  middle_guess = curve.trick.guess(curve.magic, middle.last)
+  right_guess = curve.trick.guess(curve.magic, right.last)
+  prove left.first <= left.last < middle.first <= middle.last < right.first <= right.last
+  prove right.quotient - left.quotient < octave
+  prove right_guess < middle_guess < left_guess
+  prove significand(left.last) < significand(middle.last) < significand(right.last)
+  prove significand(right_guess) < significand(middle_guess) < significand(left_guess)
+}
+
 pub proof fn points_bound_their_span(curve: Curve, run: Run, left: Point, right: Point) {
   require curve.has_points(run, left, right)
   claim if curve.scales.fit(curve.trick.root) {
