@@ -27,7 +27,7 @@ pub type Scales {
   claim 2e-15 <= @tolerance <= 1e-7
 
 // To within the tolerance, the accurate root's reciprocal is between the two scales.
-pub spec fn Scales.enclose(self, accurate: F64, low: F64, high: F64) -> Bool {
+pub fn Scales.enclose(self, accurate: F64, low: F64, high: F64) -> Bool {
   is_moderate(accurate)
     and is_moderate(low)
     and is_moderate(high)

@@ -22,7 +22,7 @@ pub spec fn is_true_score(trick: Trick, score: Score) -> Bool {
 }
 
 // Above this, all the accurate roots are so close to 1 that no bound can tell the inputs apart.
-pub const largest_bounded_root = 1 << 46
+const largest_bounded_root = 1 << 46
 
 // `accurate_roots` is only filled in for a root above that, where every input has to be measured.
 pub type Scorer { pub readonly trick: Trick, scales: Scales, accurate_roots: List<F64> }

@@ -25,6 +25,7 @@ pub fn Range.size(self) -> Int { Int(@high - @low) + 1 }
 
 // Some input shows that the rival is worse than the winner, or else no better and no lower.
 spec fn cannot_beat(trick: Trick, rival: u16, winner: Score) -> Bool {
+  opaque
   any input: Normal {
     true_error(trick, rival, input) > winner.error
       or (true_error(trick, rival, input) == winner.error and rival >= winner.magic)
@@ -65,8 +66,10 @@ spec fn are_the_full_scores(scores: [Score]) -> Bool {
 pub fn search(scorer: Scorer, range: Range) -> Findings {
   // The winner is the one that trying every constant in full would pick.
   claim range.low <= result.winner.magic <= range.high
-  tested claim every rival: u16 {
-    if range.low <= rival <= range.high { cannot_beat(scorer.trick, rival, result.winner) }
+  claim every rival: u16 {
+    if survivors.premises_hold(scorer.trick) and range.low <= rival <= range.high {
+      cannot_beat(scorer.trick, rival, result.winner)
+    }
   }
 
   // Each finisher's error is its true maximum, and is named at the lowest input that has it.
@@ -99,16 +102,18 @@ pub fn search(scorer: Scorer, range: Range) -> Findings {
   // so would be scored in full.
   for level in reverse 0..16 {
     invariant contest.finishers[0] == first and are_the_full_scores(contest.finishers)
-    invariant contest.has_true_scores(scorer)
-    invariant every score in contest.finishers { range.is_before(score.magic, level - 1, 0) }
+    invariant contest.is_fair(scorer.trick) and contest.has_true_scores(scorer)
+    invariant contest.has_reached(scorer.trick, range, level - 1, 0)
 
     var magic = range.first_at_level(level, range.low)
     while magic <= range.high and contest.first_survivor_from(magic) is some(survivor) {
       invariant magic >= range.low and (magic > range.high or range.level_of(u16(magic)) == level)
       invariant contest.finishers[0] == first and are_the_full_scores(contest.finishers)
-      invariant contest.has_true_scores(scorer)
-      invariant every score in contest.finishers { range.is_before(score.magic, level, magic) }
+      invariant contest.is_fair(scorer.trick) and contest.has_true_scores(scorer)
+      invariant contest.has_reached(scorer.trick, range, level, magic)
 
+      prove range.level_of(u16(magic)) == level
+      prove every score in contest.finishers { score.magic != magic }
       if survivor == magic { contest.enter(scorer, u16(magic)) }
       magic = range.first_at_level(level, max(survivor, magic + 1))
     }
@@ -150,7 +155,26 @@ type Contest {
   claim every score in @finishers { @winner.error <= score.error <= @finishers[0].error }
 
 spec fn Contest.has_true_scores(self, scorer: Scorer) -> Bool {
+  opaque
   not scorer.premises_hold() or every score in @finishers { is_true_score(scorer.trick, score) }
+}
+
+spec fn Contest.is_fair(self, trick: Trick) -> Bool {
+  opaque
+  @survivors.is_fair(trick, @winner.error)
+    and identical(@for_too_small, Suspect.new(trick, @for_too_small.input))
+    and identical(@for_too_large, Suspect.new(trick, @for_too_large.input))
+}
+
+spec fn Contest.has_beaten(self, trick: Trick, rival: u16) -> Bool {
+  not survivors.premises_hold(trick) or cannot_beat(trick, rival, @winner)
+}
+
+// Every constant before `next` has been dealt with, and no other has been scored.
+spec fn Contest.has_reached(self, trick: Trick, range: Range, level: Int, next: Int) -> Bool {
+  (every score in @finishers { range.is_before(score.magic, level, next) }) and every rival: u16 {
+    if range.is_before(rival, level, next) { @has_beaten(trick, rival) }
+  }
 }
 
 fn Contest.new(trick: Trick, first: Score) -> Contest {
@@ -168,22 +192,43 @@ fn Contest.new(trick: Trick, first: Score) -> Contest {
 fn Contest.is_narrowing(self) -> Bool { @winner.error < 1.0 }
 
 fn Contest.first_survivor_from(self, magic: Int) -> Int? {
+  claim if result is some(survivor) {
+    survivor >= magic and (@survivors.has(survivor) or not @is_narrowing())
+  }
+
+  claim every trick: Trick {
+    every rival: u16 {
+      if @is_fair(trick) and magic <= rival < (result else 0x10000) { @has_beaten(trick, rival) }
+    }
+  }
+
   if @is_narrowing() { @survivors.first_from(magic) } else { magic }
 }
 
 // Drops the candidate, or else scores it in full.
 fn Contest.enter(edit self, scorer: Scorer, magic: u16) {
   proved require every score in @finishers { score.magic != magic }
+  proved require @is_fair(scorer.trick) and (@survivors.has(magic) or not @is_narrowing())
+  claim @is_fair(scorer.trick)
   claim if (old self).has_true_scores(scorer) { @has_true_scores(scorer) }
+  claim every rival: u16 {
+    if rival == magic or cannot_beat(scorer.trick, rival, old @winner) {
+      cannot_beat(scorer.trick, rival, @winner)
+    }
+  }
 
   for suspect in [@for_too_small, @for_too_large] {
     miss = suspect.miss(scorer.trick, magic)
-    if miss.error > @winner.error { return @drop(magic, miss.side) }
+    if miss.error > @winner.error {
+      proof survivors.miss_rules_out_its_side(scorer.trick, magic, suspect.input, @winner.error)
+      return @drop(magic, miss.side)
+    }
   }
 
   match scorer.score(magic, @winner.error) {
     :dropped_at(input) => {
       side = @suspect(scorer.trick, magic, input)
+      proof survivors.miss_rules_out_its_side(scorer.trick, magic, input, @winner.error)
       @drop(magic, side)
     }
     :scored(score) => {
@@ -203,5 +248,7 @@ fn Contest.suspect(edit self, trick: Trick, magic: u16, input: Normal) -> Side {
 }
 
 fn Contest.drop(edit self, magic: u16, side: Side) {
+  proved require @survivors.has(magic) or not @is_narrowing()
+
   if @is_narrowing() { @survivors.drop(magic, side) }
 }

@@ -2,8 +2,13 @@
 //
 // Once the best error is under 100%, an input that drops a constant for too small a guess drops
 // every constant with a smaller guess too, and likewise for too large a one.
+part lemmas/survivors
+
 import ./float16 { Normal, decode, first_normal, last_normal, sign_bit }
-import ./trick { RelativeError, Trick, accurate_root, relative_error }
+import ./trick {
+  RelativeError, Trick, accurate_root, error_grows_outward, is_moderate, relative_error, true_error,
+  zero_is_wholly_wrong,
+}
 
 // An input that's likely to drop the next constant, with its accurate root.
 pub data Suspect { input: Normal, accurate: F64 }
@@ -15,6 +20,15 @@ pub fn Suspect.new(trick: Trick, input: Normal) -> Suspect {
 // If a guess is too small, any with its sign and a smaller magnitude has at least its error, or
 // else one of 100% or more. If it's too large, any with a larger magnitude has.
 pub type Side = too_small | too_large | unclear
+
+// The bits have the same sign as `from`, and are equal to it or on this side of it.
+pub spec fn Side.has(self, bits: u16, from: u16) -> Bool {
+  (bits >= sign_bit) == (from >= sign_bit) and match self {
+    :too_small => bits <= from
+    :too_large => bits >= from
+    :unclear => false
+  }
+}
 
 pub data Miss { error: RelativeError, side: Side }
 
@@ -41,26 +55,94 @@ pub fn Suspect.miss(self, trick: Trick, magic: u16) -> Miss {
   Miss { error: relative_error(answer, @accurate), side }
 }
 
+pub spec fn side_of(trick: Trick, magic: u16, input: Normal) -> Side {
+  Suspect.new(trick, input).miss(trick, magic).side
+}
+
+// Only an even root's step can turn a negative guess into a positive answer.
+pub fn can_flip(trick: Trick) -> Bool { trick.is_refined and trick.root % 2 == 0 }
+
+// A premise of the proofs, which can't follow `powi`: what `Side` and `can_flip` say is still true
+// after the Newton step. test/audit.stet checks it.
+spec fn step_keeps_sides(trick: Trick) -> Bool {
+  opaque
+  every magic: u16 {
+    every input: Normal {
+      (guess, error) = (trick.guess(magic, input), true_error(trick, magic, input))
+      (guess < sign_bit or can_flip(trick) or error >= 1.0) and every other: u16 {
+        if side_of(trick, magic, input).has(trick.guess(other, input), guess) {
+          true_error(trick, other, input) >= error or true_error(trick, other, input) >= 1.0
+        }
+      }
+    }
+  }
+}
+
+// The first half is a part of `Scales.fit`.
+pub spec fn premises_hold(trick: Trick) -> Bool {
+  (every input: Normal { is_moderate(accurate_root(decode(input), trick.root)) })
+    and (not trick.is_refined or step_keeps_sides(trick))
+}
+
+// Some input's error is above the best, or else is 100% or more.
+pub spec fn is_ruled_out(trick: Trick, magic: u16, best: F64) -> Bool {
+  any input: Normal {
+    true_error(trick, magic, input) > best or true_error(trick, magic, input) >= 1.0
+  }
+}
+
+// They then all have the constant's own sign.
+pub spec fn has_finite_guesses(trick: Trick, magic: u16) -> Bool {
+  last_normal / trick.root <= (magic & ~sign_bit) <= last_normal + first_normal / trick.root
+}
+
 // Both ends are included, and it's empty once they cross.
 data Window { low: Int, high: Int }
 
 // The constants that might have an error under 100%. Guesses can't change sign from one input to
 // the next without passing through NaN, so there's a window of constants for each sign.
 pub type Survivors { positive: Window, negative: Window }
-  claim @positive.high <= 0xffff and @negative.high <= 0xffff
+  claim @positive.high < sign_bit <= @negative.low and @negative.high <= 0xffff
+
+pub spec fn Survivors.has(self, magic: Int) -> Bool {
+  @positive.low <= magic <= @positive.high or @negative.low <= magic <= @negative.high
+}
+
+// No constant has been dropped without cause.
+pub spec fn Survivors.is_fair(self, trick: Trick, best: F64) -> Bool {
+  every magic: u16 {
+    if @has(magic) {
+      has_finite_guesses(trick, magic)
+    } else {
+      not premises_hold(trick) or is_ruled_out(trick, magic, best)
+    }
+  }
+}
 
 pub fn Survivors.new(trick: Trick) -> Survivors {
+  claim result.is_fair(trick, F64.infinity()) by {
+    prove every magic: u16 {
+      if premises_hold(trick) and not result.has(magic) {
+        is_ruled_out(trick, magic, F64.infinity())
+      }
+    } by {
+      outsider_is_ruled_out(trick, magic)
+    }
+  }
+
   low = Int(last_normal) / trick.root
   high = Int(last_normal) + Int(first_normal) / trick.root
-
-  // Only an even root's step can turn a negative guess into a positive answer.
-  can_flip = trick.is_refined and trick.root % 2 == 0
-  negative = Window { low: low + sign_bit, high: if can_flip { high + sign_bit } else { 0 } }
+  negative = Window { low: low + sign_bit, high: if can_flip(trick) { high + sign_bit } else { 0 } }
   Survivors { positive: Window { low, high }, negative }
 }
 
 // Returns the lowest survivor that isn't below the constant.
 pub fn Survivors.first_from(self, magic: Int) -> Int? {
+  claim if result is some(survivor) { survivor >= magic and @has(survivor) }
+  claim every other: u16 {
+    if other >= magic and @has(other) { result is some(survivor) and survivor <= other }
+  }
+
   for window in [@positive, @negative] {
     first = max(magic, window.low)
     if first <= window.high { return first }
@@ -71,6 +153,11 @@ pub fn Survivors.first_from(self, magic: Int) -> Int? {
 
 // Drops a survivor, and all those on that side of it.
 pub fn Survivors.drop(edit self, magic: u16, side: Side) {
+  proved require @has(magic)
+  claim every other: u16 {
+    @has(other) == ((old self).has(other) and not side.has(other, magic))
+  }
+
   edit window = if magic <= @positive.high { @positive } else { @negative }
   match side {
     :too_small => window.low = Int(magic) + 1

@@ -65,7 +65,7 @@ pub spec fn true_error(trick: Trick, magic: u16, input: u16) -> F64 {
 }
 
 // Every root of a positive normal is in this range, and so is its reciprocal.
-pub spec fn is_moderate(number: F64) -> Bool { 0.007 <= number <= 129.0 }
+pub fn is_moderate(number: F64) -> Bool { 0.007 <= number <= 129.0 }
 
 pub proof fn error_grows_outward(near: F64, far: F64, accurate: F64) {
   require is_moderate(accurate)

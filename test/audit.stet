@@ -4,10 +4,11 @@
 import error
 import parallel
 import /src/bounds { Curve, Run }
-import /src/float16 { Normal, decode, first_normal, last_normal, normal_count }
+import /src/float16 { Normal, decode, first_normal, last_normal, normal_count, sign_bit }
 import /src/scales { Scales }
 import /src/scorer { Score, Scorer }
 import /src/search { Range, search }
+import /src/survivors { Suspect, can_flip }
 import /src/trick { Root, Trick, accurate_root }
 
 const constant_count = 65_536
@@ -67,12 +68,18 @@ fn Audit.new(trick: Trick) -> Audit {
 fn Audit.check_all(self) {
   scores = parallel.filled_by(constant_count, magic => @check_constant(u16(magic)))
   @check_searches(scores)
+  _ = parallel.filled_by(normal_count, at => @check_sides(input_at(at)))
 }
 
 fn Audit.check_sample(self) {
   _ = parallel.filled_by(constant_count / sample_stride, step => {
     @check_constant(@trick.estimate() +% u16(step * sample_stride))
   })
+
+  _ = parallel.filled_by(
+    normal_count / sample_stride,
+    step => @check_sides(input_at(step * sample_stride)),
+  )
 }
 
 // Returns the constant's true score.
@@ -119,6 +126,29 @@ fn Audit.check_stretch(self, curve: Curve, runs: [Run], errors: [F64]) {
     if not errors[run.first - first_normal..=run.last - first_normal].all(found => found <= bound) {
       @refute("constant {curve.magic} exceeds a bound of {bound} in {run}")
     }
+  }
+}
+
+// Checks the premise `step_keeps_sides`, for every pair of guesses.
+fn Audit.check_sides(self, input: Normal) {
+  if not @trick.is_refined { return }  // Without the step, it's proved.
+  suspect = Suspect.new(@trick, input)
+  quotient = u16(Int(input) / @trick.root)
+  for sign in [0, sign_bit] {
+    misses = List.filled_by(sign_bit, bits => suspect.miss(@trick, (sign | u16(bits)) +% quotient))
+    var holds = sign == 0 or can_flip(@trick) or misses.all(miss => miss.error >= 1.0)
+    var least_below = F64.infinity(), least_above = F64.infinity()
+    for miss in misses {
+      if miss.side is :too_small and least_below < min(miss.error, 1.0) { holds = false }
+      least_below = min(least_below, miss.error)
+    }
+
+    for miss in reverse misses {
+      if miss.side is :too_large and least_above < min(miss.error, 1.0) { holds = false }
+      least_above = min(least_above, miss.error)
+    }
+
+    if not holds { @refute("input {input} could drop a constant without cause") }
   }
 }
 

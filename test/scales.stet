@@ -1,17 +1,16 @@
 // Checks `Scales.fit`, which the proofs take as given, on every positive normal. It tries each root
-// until all the inputs are in one run, and then roots about 1% apart, as far as bounds are used.
+// until all the inputs are in one run, and then roots about 1% apart.
 import error
 import parallel
-import /src/float16 { decode, first_normal, last_normal }
+import /src/float16 { decode, first_normal, last_normal, normal_count }
 import /src/scales { Scales }
-import /src/scorer { largest_bounded_root }
 import /src/trick { Root, accurate_root }
 
 fn main() {
-  var roots: List<Root> = [largest_bounded_root], next = 1
-  while next < largest_bounded_root {
+  var roots: List<Root> = [1, Int.max_value()], last = 1
+  while last.checked_add(if last <= last_normal { 1 } else { last / 100 }) is some(next) {
     roots.push(next)
-    next += if next <= last_normal { 1 } else { next / 100 }
+    last = next
   }
 
   if parallel.find_where(roots, root => not scales_fit(root)) is some(at) {
@@ -19,20 +18,16 @@ fn main() {
   }
 }
 
+// The hardest pair for an input is the largest scale up to its own, and the least from there on.
 fn scales_fit(root: Root) -> Bool {
   quick = Scales.new(root)
-
-  // Of the inputs so far, these are the hardest to pair with the next.
-  var largest_scale = 0.0, smallest_root = F64.infinity()
-  for input in first_normal..=last_normal {
-    (scale, accurate) = (quick.at(input), accurate_root(decode(input), root))
-    (largest_scale, smallest_root) = (max(largest_scale, scale), min(smallest_root, accurate))
-    fits = 0.007 <= scale <= 129.0
-      and 0.007 <= accurate <= 129.0
-      and largest_scale * accurate - 1.0 < quick.tolerance
-      and 1.0 - scale * smallest_root < quick.tolerance
-
-    if not fits { return false }
+  all = List.filled_by(normal_count, at => quick.at(u16(first_normal + at)))
+  var least_from = copy all, largest_so_far = 0.0
+  for at in reverse 1..normal_count { least_from[at - 1] = min(least_from[at - 1], least_from[at]) }
+  for at, scale in all {
+    largest_so_far = max(largest_so_far, scale)
+    accurate = accurate_root(decode(u16(first_normal + at)), root)
+    if not quick.enclose(accurate, largest_so_far, least_from[at]) { return false }
   }
 
   true

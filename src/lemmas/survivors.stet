@@ -1,0 +1,73 @@
+part of survivors
+
+pub proof fn miss_rules_out_its_side(trick: Trick, magic: u16, input: Normal, best: F64) {
+  require true_error(trick, magic, input) > best
+
+  spec side = side_of(trick, magic, input)
+  claim every other: u16 {
+    if premises_hold(trick)
+        and has_finite_guesses(trick, magic)
+        and has_finite_guesses(trick, other)
+        and side.has(other, magic) {
+      is_ruled_out(trick, other, best)
+    }
+  } by {
+    prove first_normal / trick.root <= input / trick.root <= last_normal / trick.root
+    prove side.has(trick.guess(other, input), trick.guess(magic, input))
+    sides_hold(trick, magic, other, input)
+  }
+}
+
+proof fn sides_hold(trick: Trick, magic: u16, other: u16, input: Normal) {
+  require premises_hold(trick)
+  require side_of(trick, magic, input).has(trick.guess(other, input), trick.guess(magic, input))
+  claim true_error(trick, other, input) >= true_error(trick, magic, input)
+    or true_error(trick, other, input) >= 1.0
+
+  (near, far) = (trick.guess(magic, input), trick.guess(other, input))
+  if trick.is_refined {
+    unfold step_keeps_sides(trick)
+  } else if far > last_normal {
+    wild_guess_is_wholly_wrong(trick, other, input)
+  } else {
+    float16.decoding_keeps_order(min(near, far), max(near, far))
+    error_grows_outward(decode(near), decode(far), accurate_root(decode(input), trick.root))
+  }
+}
+
+proof fn wild_guess_is_wholly_wrong(trick: Trick, magic: u16, input: Normal) {
+  spec guess = trick.guess(magic, input)
+
+  require premises_hold(trick)
+  require (guess & ~sign_bit) > last_normal or (guess >= sign_bit and not can_flip(trick))
+
+  claim true_error(trick, magic, input) >= 1.0
+
+  accurate = accurate_root(decode(input), trick.root)
+  if not decode(guess).is_finite() {
+    prove not decode(trick.apply(magic, input)).is_finite()
+  } else if trick.is_refined {
+    unfold step_keeps_sides(trick)
+  } else {
+    prove decode(guess) <= 0.0
+    zero_is_wholly_wrong(0.0, accurate)
+    error_grows_outward(0.0, decode(guess), accurate)
+  }
+}
+
+proof fn outsider_is_ruled_out(trick: Trick, magic: u16) {
+  require premises_hold(trick)
+  require not has_finite_guesses(trick, magic) or (magic >= sign_bit and not can_flip(trick))
+  claim is_ruled_out(trick, magic, F64.infinity())
+
+  unsigned = Int(magic & ~sign_bit)
+  if first_normal / trick.root <= unsigned < last_normal / trick.root {
+    // This input's guess has just wrapped around, to a NaN.
+    input = (unsigned + 1) * trick.root
+    prove first_normal <= input <= last_normal and input / trick.root == unsigned + 1
+    wild_guess_is_wholly_wrong(trick, magic, u16(input))
+  } else {
+    prove first_normal / trick.root <= min(last_normal / trick.root, first_normal)
+    wild_guess_is_wholly_wrong(trick, magic, first_normal)
+  }
+}
