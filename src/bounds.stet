@@ -140,6 +140,7 @@ pub simd fn Curve.pieces(self) -> List<Piece> {
   loop {
     invariant @has_quotient(quotient) and @is_covered_below(quotient, pieces)
     invariant every piece in pieces { @has_piece(piece) }
+    decreases last_normal - quotient
 
     left = @run(quotient)
     further = @runs_to_next_cut(left)

@@ -21,6 +21,16 @@ pub spec fn is_true_score(trick: Trick, score: Score) -> Bool {
     }
 }
 
+pub proof fn finite_error_has_finite_answers(trick: Trick, score: Score) {
+  claim every input: Normal {
+    if is_true_score(trick, score) and score.error.is_finite() {
+      decode(trick.apply(score.magic, input)).is_finite()
+    }
+  } by {
+    prove true_error(trick, score.magic, input) <= score.error
+  }
+}
+
 // Above this, all the accurate roots are so close to 1 that no bound can tell the inputs apart.
 const largest_bounded_root = 1 << 46
 
@@ -44,6 +54,7 @@ pub fn Scorer.new(trick: Trick) -> Scorer {
 
 // What the proofs take as given about the bounds. A root that's scored without them needs nothing.
 pub spec fn Scorer.premises_hold(self) -> Bool {
+  opaque
   @trick.root > largest_bounded_root or every magic: u16 {
     Curve { trick: @trick, scales: @scales, magic }.premises_hold()
   }
@@ -59,6 +70,9 @@ pub fn Scorer.score(self, magic: u16, limit: RelativeError) -> Outcome {
   }
 
   claim if @premises_hold() and result is :scored(score) { is_true_score(@trick, score) }
+
+  claim terminates
+  claim never panics except ["deep recursion"]
 
   curve = Curve { trick: @trick, scales: @scales, magic }
   var trial = Trial { curve, limit, worst_error: 0.0, worst_input: last_normal }
@@ -177,6 +191,7 @@ fn Trial.try_piece(edit self, piece: Piece) {
 fn Trial.try_between_runs(edit self, left: Run, right: Run) {
   proved require @curve.is_uncut(left, right)
   claim @covers(left.last + 1, right.first - 1)
+  decreases right.quotient - left.quotient
 
   if right.quotient - left.quotient < 2 { return }
   proof bounds.runs_bound_their_span(@curve, left, right)
@@ -210,6 +225,7 @@ fn Trial.try_run(edit self, run: Run) {
 fn Trial.try_between_points(edit self, run: Run, left: Point, right: Point) {
   proved require @curve.has_points(run, left, right)
   claim @covers(left.input + 1, right.input - 1)
+  decreases right.input - left.input
 
   if right.input - left.input < 2 { return }
   if left.answer == right.answer { return @try_from_ends(run, left, right) }
@@ -231,6 +247,7 @@ fn Trial.try_from_ends(edit self, run: Run, first: Point, last: Point) {
       and @would_replace(@curve.bound_over_points(left, right), left.input) {
     invariant @curve.has_points(run, left, right)
     invariant @covers(first.input + 1, left.input) and @covers(right.input, last.input - 1)
+    decreases right.input - left.input
 
     if right.error() > left.error() {
       right = @curve.point(run, right.input - 1)

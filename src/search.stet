@@ -1,6 +1,6 @@
 // The search for the constant with the least worst-case error.
 import ./float16 { Normal }
-import ./scorer { Score, Scorer, is_true_score }
+import ./scorer { Score, Scorer, finite_error_has_finite_answers, is_true_score }
 import ./survivors { Side, Survivors, Suspect }
 import ./trick { Trick, true_error }
 
@@ -53,14 +53,12 @@ spec fn has_no_repeats(scores: [Score]) -> Bool {
   }
 }
 
-// These are just the full scores that the scorer has returned so far.
-spec fn are_the_full_scores(scores: [Score]) -> Bool {
-  (every score in scores {
-    any Scorer.score returned outcome { outcome == :scored(score) }
-  })
-    and every Scorer.score returned outcome {
-      if outcome is :scored(score) { scores.has(score) }
-    }
+// These are the earlier scores, and the full ones that the scorer has returned during this call.
+spec fn adds_the_full_scores(scores: [Score], earlier: [Score]) -> Bool {
+  every score: Score {
+    scores.has(score)
+      == (earlier.has(score) or any Scorer.score returned outcome { outcome == :scored(score) })
+  }
 }
 
 pub fn search(scorer: Scorer, range: Range) -> Findings {
@@ -78,7 +76,7 @@ pub fn search(scorer: Scorer, range: Range) -> Findings {
   }
 
   // The finishers are the constants that were fully scored, each once.
-  claim are_the_full_scores(result.finishers) and has_no_repeats(result.finishers)
+  claim adds_the_full_scores(result.finishers, []) and has_no_repeats(result.finishers)
   claim every score in result.finishers { range.low <= score.magic <= range.high }
 
   // The winner and the poorest are the best and the worst of them.
@@ -94,6 +92,10 @@ pub fn search(scorer: Scorer, range: Range) -> Findings {
     }
   }
 
+  // It always returns, as long as the stack has room for its bisections.
+  claim terminates
+  claim never panics except ["deep recursion"]
+
   :scored(first) = scorer.score(range.low, F64.infinity()) else panic("no error exceeds infinity")
   var contest = Contest.new(scorer.trick, first)
 
@@ -101,23 +103,14 @@ pub fn search(scorer: Scorer, range: Range) -> Findings {
   // shorter ones. In plain order, each constant up to the winner would beat the one before it, and
   // so would be scored in full.
   for level in reverse 0..16 {
-    invariant contest.finishers[0] == first and are_the_full_scores(contest.finishers)
+    invariant contest.finishers[0] == first and adds_the_full_scores(contest.finishers, [])
     invariant contest.is_fair(scorer.trick) and contest.has_true_scores(scorer)
     invariant contest.has_reached(scorer.trick, range, level - 1, 0)
 
-    var magic = range.first_at_level(level, range.low)
-    while magic <= range.high and contest.first_survivor_from(magic) is some(survivor) {
-      invariant magic >= range.low and (magic > range.high or range.level_of(u16(magic)) == level)
-      invariant contest.finishers[0] == first and are_the_full_scores(contest.finishers)
-      invariant contest.is_fair(scorer.trick) and contest.has_true_scores(scorer)
-      invariant contest.has_reached(scorer.trick, range, level, magic)
-
-      prove range.level_of(u16(magic)) == level
-      prove every score in contest.finishers { score.magic != magic }
-      if survivor == magic { contest.enter(scorer, u16(magic)) }
-      magic = range.first_at_level(level, max(survivor, magic + 1))
-    }
+    contest.sweep(scorer, range, level)
   }
+
+  proof finite_error_has_finite_answers(scorer.trick, contest.winner)
 
   // Only the first candidate had no best to keep up with, so no finisher is poorer.
   Findings { winner: contest.winner, poorest: first, finishers: take contest.finishers }
@@ -205,17 +198,47 @@ fn Contest.first_survivor_from(self, magic: Int) -> Int? {
   if @is_narrowing() { @survivors.first_from(magic) } else { magic }
 }
 
+// Enters each constant of the level that's still a survivor when its turn comes.
+fn Contest.sweep(edit self, scorer: Scorer, range: Range, level: Int) {
+  require 0 <= level < 16
+  proved require @is_fair(scorer.trick) and @has_true_scores(scorer)
+  proved require @has_reached(scorer.trick, range, level, 0)
+  claim @is_fair(scorer.trick) and @has_true_scores(scorer)
+  claim @has_reached(scorer.trick, range, level - 1, 0)
+  claim @finishers[0] == old @finishers[0] and adds_the_full_scores(@finishers, old @finishers)
+
+  var magic = range.first_at_level(level, range.low)
+  while magic <= range.high and @first_survivor_from(magic) is some(survivor) {
+    invariant magic >= range.low and (magic > range.high or range.level_of(u16(magic)) == level)
+    invariant @is_fair(scorer.trick) and @has_true_scores(scorer)
+    invariant @has_reached(scorer.trick, range, level, magic)
+    invariant @finishers[0] == old @finishers[0]
+      and adds_the_full_scores(@finishers, old @finishers)
+    decreases max(0x10000 - magic, 0)
+
+    prove every score in @finishers { score.magic != magic }
+    if survivor == magic { @enter(scorer, u16(magic)) }
+    prove @has_reached(scorer.trick, range, level, max(survivor, magic + 1))
+    magic = range.first_at_level(level, max(survivor, magic + 1))
+  }
+}
+
 // Drops the candidate, or else scores it in full.
 fn Contest.enter(edit self, scorer: Scorer, magic: u16) {
   proved require every score in @finishers { score.magic != magic }
-  proved require @is_fair(scorer.trick) and (@survivors.has(magic) or not @is_narrowing())
-  claim @is_fair(scorer.trick)
-  claim if (old self).has_true_scores(scorer) { @has_true_scores(scorer) }
+  proved require @survivors.has(magic) or not @is_narrowing()
+  proved require @is_fair(scorer.trick) and @has_true_scores(scorer)
+  claim @is_fair(scorer.trick) and @has_true_scores(scorer)
+  claim @finishers[0] == old @finishers[0] and adds_the_full_scores(@finishers, old @finishers)
+  claim every score in @finishers { score.magic == magic or (old @finishers).has(score) }
   claim every rival: u16 {
     if rival == magic or cannot_beat(scorer.trick, rival, old @winner) {
       cannot_beat(scorer.trick, rival, @winner)
     }
   }
+
+  claim terminates
+  claim never panics except ["deep recursion"]
 
   for suspect in [@for_too_small, @for_too_large] {
     miss = suspect.miss(scorer.trick, magic)

@@ -80,6 +80,7 @@ spec fn step_keeps_sides(trick: Trick) -> Bool {
 
 // The first half is a part of `Scales.fit`.
 pub spec fn premises_hold(trick: Trick) -> Bool {
+  opaque
   (every input: Normal { is_moderate(accurate_root(decode(input), trick.root)) })
     and (not trick.is_refined or step_keeps_sides(trick))
 }
