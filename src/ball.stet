@@ -69,8 +69,16 @@ pub fn Ball.new(reciprocal_root: fn(u16) -> u16) -> Ball {
   Ball { palette }
 }
 
+pub spec fn Ball.row(self, row: Int) -> [u8] {
+  require 0 <= row < height
+  claim result.size == width
+
+  cells[row * width..][..width].map(index => @palette[index])
+}
+
 pub fn Ball.draw_row(self, row: Int, edit line: [u8]) {
   require 0 <= row < height, line.size == width
+  claim line == @row(row)
 
   for column, index in cells[row * width..][..width] { line[column] = @palette[index] }
 }

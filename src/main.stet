@@ -18,6 +18,18 @@ data Options {
 Options is cli.Cli { root as "ROOT" }
 
 fn main() -> u8 {
+  // The summary and the balls are both of the one search's findings, for the trick that it tried.
+  claim search.search.calls.size <= 1
+  claim before report.summary(shown_trick, shown_range, shown) {
+    any search(scorer, searched) returned found {
+      scorer.trick == shown_trick and searched == shown_range and identical(found, shown)
+    }
+  }
+
+  claim before report.balls(shown_trick, shown) {
+    any search(scorer, _) returned found { scorer.trick == shown_trick and identical(found, shown) }
+  }
+
   options = usual_options(Env.args())
     else (cli.read<Options>("prospector") catch e { return cli.report(e) })
 

@@ -1,7 +1,9 @@
 // These tests run the real main on a simulated machine.
 import server/scenarios { CommandResult, run_command }
 import ./ball { Ball }
+import ./float16 { decode }
 import ./plain
+import ./scorer { Score }
 
 fn with_tool(scene: fn()) { scenarios.run(main, autostart: false, scene) }
 
@@ -29,6 +31,50 @@ test "the winner lights the left ball, and the poorest the right" with scenarios
     expect printed_ball(output, 0) == plain.rows(Ball.new(input => trick.apply(0x54cd, input)))
     expect printed_ball(output, ball.width + 1)
       == plain.rows(Ball.new(input => trick.apply(0x4ce0, input)))
+  })
+}
+
+fn plain_score_line(score: Score) -> Text {
+  error = if score.error.is_finite() { "{(score.error * 100.0).to_fixed(4)}%" } else { "infinite" }
+  "0x{score.magic.hex(4)}, worst error {error} at x = {decode(score.worst_input)}"
+}
+
+// Returns what the program should print, from the range on, by way of the plain search.
+fn plain_lines(trick: Trick, radius: Int) -> List<Text> {
+  center = trick.estimate()
+  (low, high) = (max(center - radius, 0), min(center + radius, 0xffff))
+  finishers = plain.finishers(trick, u16(low), u16(high))
+  winner = finishers.sorted_by(score => (score.error, score.magic))[0]
+  poorest = finishers.sorted_by(score => (-score.error, score.magic))[0]
+  tried = (high - low + 1).with_noun("constant")
+  dropped = (high - low + 1 - finishers.size).with_commas()
+  left = plain.rows(Ball.new(input => trick.apply(winner.magic, input)))
+  right = plain.rows(Ball.new(input => trick.apply(poorest.magic, input)))
+  summary: List<Text> = [
+    "Range     0x{low.hex(4)} to 0x{high.hex(4)}, around the estimate 0x{center.hex(4)}",
+    "Tried     {tried}: {finishers.size.with_commas()} fully scored, {dropped} dropped",
+    "Winner    {plain_score_line(winner)}",
+    "Poorest   {plain_score_line(poorest)}",
+    "",
+  ]
+
+  balls = List.filled_by(ball.height, row => Text("{left[row]} {right[row]}".trim_end()))
+  captions = "winner 0x{winner.magic.hex(4)}".pad_start(26)
+    + "poorest 0x{poorest.magic.hex(4)}".pad_start(40)
+
+  summary + balls + ["", captions]
+}
+
+test "the counts, scores and balls are the plain search's, for any root" (seed: u64)
+    with scenarios {
+  set_time_limit(120s)
+  (trick, magic) = plain.any_trick_and_magic(seed)
+  radius = [0, 1, 30, 700, 2048][magic % 5]
+  refine = if trick.is_refined { "--refine" } else { "" }
+  with_tool(() => {
+    lines =
+      run_command("{trick.root} --radius {radius} {refine}").stdout.lines().map(line => Text(line))
+    expect lines[3..] == plain_lines(trick, radius)
   })
 }
 

@@ -44,15 +44,36 @@ pub type Picture { buffer: [u8; picture_height * (line_width + 1)], size: Size }
 
 pub fn Picture.bytes(self) -> [u8] { @buffer[..@size] }
 
+fn lit_by(trick: Trick, magic: u16) -> Ball { Ball.new(input => trick.apply(magic, input)) }
+
+// The first rows of two balls, with a space between them, and none at a line's end.
+spec fn side_by_side(left: Ball, right: Ball, rows: Int) -> [u8] {
+  require 0 <= rows <= ball.height
+
+  if rows == 0 { return [] }
+  line = left.row(rows - 1) + [' '] + right.row(rows - 1)
+  side_by_side(left, right, rows - 1) + line.trim_end() + ['\n']
+}
+
 // Draws the winner's ball on the left, and the poorest's on the right.
 pub fn balls(trick: Trick, findings: Findings) -> Picture {
-  left = Ball.new(input => trick.apply(findings.winner.magic, input))
-  right = Ball.new(input => trick.apply(findings.poorest.magic, input))
+  // The two balls differ only in the constant that lights them.
+  claim side_by_side(
+    lit_by(trick, findings.winner.magic),
+    lit_by(trick, findings.poorest.magic),
+    ball.height,
+  ).is_prefix_of(result.bytes())
+
+  (left, right) = (lit_by(trick, findings.winner.magic), lit_by(trick, findings.poorest.magic))
   var picture = Picture { buffer: [0; picture_height * (line_width + 1)], size: 0 }
   for row in 0..ball.height {
+    invariant picture.size <= picture.buffer.size
+      and picture.bytes() == side_by_side(left, right, row)
+
     picture.add_line((edit line) => {
       left.draw_row(row, edit line[..ball.width])
       right.draw_row(row, edit line[right_column..])
+      prove line == left.row(row) + [' '] + right.row(row)
     })
   }
 
