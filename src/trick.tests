@@ -1,4 +1,5 @@
-import ./float16 { decode, encode, first_normal, last_normal }
+import ./float16 { Normal, decode, encode, first_normal, last_normal }
+import ./plain
 
 // Finds the y for which x * y^root is 1, by bisection and with no help from `pow`.
 fn bisected_root(x: F64, root: Root) -> F64 {
@@ -17,6 +18,11 @@ test "the accurate root agrees with bisection to 14 digits, on every positive no
     x = decode(input)
     expect (accurate_root(x, root) / bisected_root(x, root) - 1.0).abs() < 1e-14
   }
+}
+
+test "it agrees with bisection for any root" (seed: u64, input: Normal) {
+  (root, x) = (plain.any_trick_and_magic(seed).0.root, decode(input))
+  expect (accurate_root(x, root) / bisected_root(x, root) - 1.0).abs() < 1e-14
 }
 
 test "the guess is the constant, less the input's bits over the root" {
