@@ -8,6 +8,7 @@
 // 3. While neither the input's exponent nor the guess's changes, the ratio's logarithm is concave
 //    from run to run, with its peak where their significands are equal.
 // So if the runs are cut at each new exponent and each peak, a piece's ends bound its middle.
+// That's the premise `runs_are_bounded`. The cuts, and the bounds within a run, are proved.
 part lemmas/bounds
 
 import ./float16 { Normal, decode, encode, first_normal, last_normal, octave, significand }
@@ -139,7 +140,6 @@ pub simd fn Curve.pieces(self) -> List<Piece> {
   pieces.reserve(usual_piece_count)
   loop {
     invariant @has_quotient(quotient) and @is_covered_below(quotient, pieces)
-    invariant every piece in pieces { @has_piece(piece) }
     decreases last_normal - quotient
 
     left = @run(quotient)

@@ -81,7 +81,6 @@ fn encode_magnitude(magnitude: F64) -> u16 {
 
   if magnitude >= 128.0 { return infinity_bits }
   if magnitude < smallest_normal {
-    prove 0.0 <= magnitude / subnormal_step <= F64(octave)
     steps = (magnitude / subnormal_step).round_half_even()
     prove 0.0 <= steps <= F64(octave)
     return u16(steps.to_int(0, octave) else panic("a subnormal is under an octave of steps"))

@@ -73,7 +73,6 @@ pub fn balls(trick: Trick, findings: Findings) -> Picture {
     picture.add_line((edit line) => {
       left.draw_row(row, edit line[..ball.width])
       right.draw_row(row, edit line[right_column..])
-      prove line == left.row(row) + [' '] + right.row(row)
     })
   }
 

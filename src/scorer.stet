@@ -21,16 +21,6 @@ pub spec fn is_true_score(trick: Trick, score: Score) -> Bool {
     }
 }
 
-pub proof fn finite_error_has_finite_answers(trick: Trick, score: Score) {
-  claim every input: Normal {
-    if is_true_score(trick, score) and score.error.is_finite() {
-      decode(trick.apply(score.magic, input)).is_finite()
-    }
-  } by {
-    prove true_error(trick, score.magic, input) <= score.error
-  }
-}
-
 // Above this, all the accurate roots are so close to 1 that no bound can tell the inputs apart.
 const largest_bounded_root = 1 << 46
 
@@ -106,6 +96,7 @@ spec fn Trial.is_settled(self, first: Int, last: Int) -> Bool {
   }
 }
 
+// Those inputs are settled, if the bounds can be trusted.
 spec fn Trial.covers(self, first: Int, last: Int) -> Bool {
   not @curve.premises_hold() or @is_settled(first, last)
 }
@@ -157,6 +148,7 @@ fn Trial.try_pieces(edit self) {
     if at != likeliest and piece.bound >= @worst_error { @try_piece(piece) }
   }
 
+  // The pieces settle every input up to here. Any after that come after an infinite error.
   spec end = pieces[pieces.size - 1].last
   prove every input: Normal {
     if @curve.premises_hold() and input / @curve.trick.root <= end {
@@ -167,7 +159,6 @@ fn Trial.try_pieces(edit self) {
     prove any piece in pieces { piece.first <= input / @curve.trick.root <= piece.last }
   }
 
-  prove every input: Normal { @curve.has_quotient(input / @curve.trick.root) }
   prove every input: Normal {
     (input / @curve.trick.root <= end) == (input <= @curve.run(end).last)
   }

@@ -1,6 +1,6 @@
 // The search for the constant with the least worst-case error.
 import ./float16 { Normal }
-import ./scorer { Score, Scorer, finite_error_has_finite_answers, is_true_score }
+import ./scorer { Score, Scorer, is_true_score }
 import ./survivors { Side, Survivors, Suspect }
 import ./trick { Trick, true_error }
 
@@ -63,6 +63,7 @@ spec fn adds_the_full_scores(scores: [Score], earlier: [Score]) -> Bool {
 
 pub fn search(scorer: Scorer, range: Range) -> Findings {
   // The winner is the one that trying every constant in full would pick.
+  // - The premises, here and below, are facts about floats that are only tested.
   claim range.low <= result.winner.magic <= range.high
   claim every rival: u16 {
     if survivors.premises_hold(scorer.trick) and range.low <= rival <= range.high {
@@ -103,14 +104,11 @@ pub fn search(scorer: Scorer, range: Range) -> Findings {
   // shorter ones. In plain order, each constant up to the winner would beat the one before it, and
   // so would be scored in full.
   for level in reverse 0..16 {
-    invariant contest.finishers[0] == first and adds_the_full_scores(contest.finishers, [])
-    invariant contest.is_fair(scorer.trick) and contest.has_true_scores(scorer)
+    // The higher levels are done, so at the end every constant in the range is.
     invariant contest.has_reached(scorer.trick, range, level - 1, 0)
 
     contest.sweep(scorer, range, level)
   }
-
-  proof finite_error_has_finite_answers(scorer.trick, contest.winner)
 
   // Only the first candidate had no best to keep up with, so no finisher is poorer.
   Findings { winner: contest.winner, poorest: first, finishers: take contest.finishers }
@@ -152,6 +150,7 @@ spec fn Contest.has_true_scores(self, scorer: Scorer) -> Bool {
   not scorer.premises_hold() or every score in @finishers { is_true_score(scorer.trick, score) }
 }
 
+// No constant has been dropped without cause, and the suspects' roots are the accurate ones.
 spec fn Contest.is_fair(self, trick: Trick) -> Bool {
   opaque
   @survivors.is_fair(trick, @winner.error)
@@ -210,13 +209,9 @@ fn Contest.sweep(edit self, scorer: Scorer, range: Range, level: Int) {
   var magic = range.first_at_level(level, range.low)
   while magic <= range.high and @first_survivor_from(magic) is some(survivor) {
     invariant magic >= range.low and (magic > range.high or range.level_of(u16(magic)) == level)
-    invariant @is_fair(scorer.trick) and @has_true_scores(scorer)
     invariant @has_reached(scorer.trick, range, level, magic)
-    invariant @finishers[0] == old @finishers[0]
-      and adds_the_full_scores(@finishers, old @finishers)
     decreases max(0x10000 - magic, 0)
 
-    prove every score in @finishers { score.magic != magic }
     if survivor == magic { @enter(scorer, u16(magic)) }
     prove @has_reached(scorer.trick, range, level, max(survivor, magic + 1))
     magic = range.first_at_level(level, max(survivor, magic + 1))

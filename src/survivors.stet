@@ -92,7 +92,7 @@ pub spec fn is_ruled_out(trick: Trick, magic: u16, best: F64) -> Bool {
   }
 }
 
-// They then all have the constant's own sign.
+// No input's guess is infinite or NaN, so they all have the constant's own sign.
 pub spec fn has_finite_guesses(trick: Trick, magic: u16) -> Bool {
   last_normal / trick.root <= (magic & ~sign_bit) <= last_normal + first_normal / trick.root
 }

@@ -5,8 +5,6 @@ pub proof fn runs_bound_their_span(curve: Curve, left: Run, right: Run) {
   claim if curve.runs_are_bounded() {
     curve.is_bounded(left.first, right.last, curve.bound_over_runs(left, right))
   }
-
-  unfold curve.runs_are_bounded()
 }
 
 pub proof fn piece_is_bounded(curve: Curve, piece: Piece) {
@@ -29,7 +27,6 @@ pub proof fn halves_are_uncut(curve: Curve, left: Run, middle: Run, right: Run) 
   middle_guess = curve.trick.guess(curve.magic, middle.last)
   right_guess = curve.trick.guess(curve.magic, right.last)
   prove left.first <= left.last < middle.first <= middle.last < right.first <= right.last
-  prove right.quotient - left.quotient < octave
   prove right_guess < middle_guess < left_guess
   prove significand(left.last) < significand(middle.last) < significand(right.last)
   prove significand(right_guess) < significand(middle_guess) < significand(left_guess)
@@ -72,6 +69,8 @@ proof fn answers_move_one_way(curve: Curve, run: Run, low: Normal, input: Normal
   prove identical(curve.answer(run, high), decode(encode(last)))
   prove first.is_finite() or not decode(encode(first)).is_finite()
   prove last.is_finite() or not decode(encode(last)).is_finite()
+
+  // Decoding, the step and rounding each keep the inputs' order, or reverse it.
   float16.decoding_keeps_order(low, input)
   float16.decoding_keeps_order(input, high)
   steps_move_one_way(
@@ -181,7 +180,6 @@ proof fn infinite_rough_error_is_real(curve: Curve, run: Run, input: Normal) {
     curve.error_at(input) == F64.infinity()
   }
 
-  prove curve.scales.enclose(accurate_root(decode(input), curve.trick.root), scale, scale)
   if curve.answer(run, input).is_finite() { prove -128.0 <= unrounded <= 128.0 }
 }
 
@@ -201,9 +199,5 @@ proof fn runs_step_evenly(curve: Curve, left: Run, right: Run, steps: Int) {
 
   start = left.quotient * root
   end = (start + 1).round_up(octave)
-  prove end == start / octave * octave + octave
   prove start + steps * root + root <= end
-  prove left.first == start and left.last == start + root - 1
-  prove right.last == left.last + steps * root
-  prove right_guess == left_guess - steps
 }

@@ -12,8 +12,6 @@ pub proof fn miss_rules_out_its_side(trick: Trick, magic: u16, input: Normal, be
       is_ruled_out(trick, other, best)
     }
   } by {
-    prove first_normal / trick.root <= input / trick.root <= last_normal / trick.root
-    prove side.has(trick.guess(other, input), trick.guess(magic, input))
     sides_hold(trick, magic, other, input)
   }
 }
@@ -26,7 +24,7 @@ proof fn sides_hold(trick: Trick, magic: u16, other: u16, input: Normal) {
 
   (near, far) = (trick.guess(magic, input), trick.guess(other, input))
   if trick.is_refined {
-    unfold step_keeps_sides(trick)
+    unfold step_keeps_sides(trick)  // This case is the premise.
   } else if far > last_normal {
     wild_guess_is_wholly_wrong(trick, other, input)
   } else {
@@ -47,9 +45,8 @@ proof fn wild_guess_is_wholly_wrong(trick: Trick, magic: u16, input: Normal) {
   if not decode(guess).is_finite() {
     prove not decode(trick.apply(magic, input)).is_finite()
   } else if trick.is_refined {
-    unfold step_keeps_sides(trick)
+    unfold step_keeps_sides(trick)  // This case is the premise.
   } else {
-    prove decode(guess) <= 0.0
     zero_is_wholly_wrong(0.0, accurate)
     error_grows_outward(0.0, decode(guess), accurate)
   }
@@ -64,10 +61,8 @@ proof fn outsider_is_ruled_out(trick: Trick, magic: u16) {
   if first_normal / trick.root <= unsigned < last_normal / trick.root {
     // This input's guess has just wrapped around, to a NaN.
     input = (unsigned + 1) * trick.root
-    prove first_normal <= input <= last_normal and input / trick.root == unsigned + 1
     wild_guess_is_wholly_wrong(trick, magic, u16(input))
   } else {
-    prove first_normal / trick.root <= min(last_normal / trick.root, first_normal)
     wild_guess_is_wholly_wrong(trick, magic, first_normal)
   }
 }
