@@ -53,17 +53,33 @@ Poorest   0x577c, worst error 51.6382% at x = 0.014617919921875
 A survey of roots 1 to 100, with and without `--refine`, at the default radius and over all 65,536 constants, is 400 runs. They take about 0.1 s in all, and over half of that is starting the processes. A run needs about 340 KB. The slowest that we've timed, about 3 ms, has a root above 2^46, where no bound can tell the inputs apart and each is measured.
 
 ## What's proved
-For every root and every range, with or without `--refine`, if the search returns:
-- The winner is in the range.
-- The poorest is on the search's list of fully scored constants, and none on that list has a larger reported error.
+For every root and every range, with or without `--refine`:
+- The search ends, and doesn't panic unless it runs out of stack.
+- Its list of fully scored constants has just those that the scorer scored in full, each once, and all are in the range. The winner and the poorest are on it, with its least and its greatest reported error.
+- No error is overstated: the input that's named has at least that much. When the scorer drops a constant, some input's error really does exceed the limit.
+- The summary and the balls are made from one search's findings. The picture begins with two balls side by side, which the same code lights from the winner on the left and the poorest on the right.
 - A range has just the 16-bit constants that are within the radius of its center.
 
+### Proved from three premises
+The prover can't follow `pow`, `exp2` or `powi`. So these are proved for any root where the premises below hold, and **the premises are only tested**:
+- Each fully scored constant's error is its true maximum over all positive normals, and the named input is the lowest that has it. A winner with a finite error gives no NaN or infinity for any of them. These need premises 1 and 2, except for a root above 2^46, where they need nothing.
+- Every constant in the range has an input with at least the winner's reported error, and every lower constant has one with more. So with the rule above, the winner is the one that a full trial would pick. This needs the first half of premise 1, and with `--refine` also premise 3.
+
+That covers the search's order, the bisections, where the pieces are cut, the bounds between two inputs that share a guess, and the dropping of many constants at once. The lemmas are in src/lemmas.
+
+| Premise | Where it's tested |
+|-|-|
+| 1. `Scales.fit`: accurate and quick roots are between 0.007 and 129, and the quick root is within its tolerance. | test/scales.stet tries every input, for every root up to 30,720, and for larger ones about 1% apart. |
+| 2. `Curve.runs_are_bounded`: the ends of a piece, or of a part of one, bound the errors in it. | The audit, on every input of each constant that it tries. It tests the least bound that any part could have, and takes for granted that a wider part's is no lower. |
+| 3. `step_keeps_sides`: after the Newton step, a guess that's beyond too small or too large a one is no better, or is at least 100% off. For an odd root, a negative guess is always that far off. | The audit, on every pair of guesses for each input that it tries. |
+
 ## What's only tested
-- **That a reported error is the true maximum, and that the winner is the one that a full trial would pick.** So is the rule that a winner with a finite error gives no NaN or infinity. These are the `tested` claims in src/scorer.stet and src/search.stet. Those claims try only a few inputs on each call, so the tests also compare scores, winners and the list of fully scored constants with src/plain.tests, which takes no bounds, for chosen and generated roots and constants.
-- The bounds, the quick root's tolerance, and the dropping of many constants at once.
-- The float: every bit pattern, and the rounding between every pair of positive neighbors.
-- The accurate root, which agrees with bisection to 14 digits on every positive normal, for six roots.
-- The trick, the estimate, the Newton step and the formula for an error.
-- That most constants are dropped, and the count of those that are fully scored.
-- The options, the printed report and the balls. test/oracle.py checks six reports against a search of its own, which uses 30-digit roots and drops nothing. test/survey.sh checks that the survey, and 238 odd runs, print what they did before the search was tuned.
+- **The audit,** test/audit.stet, also compares scores with a scan of every input. In full, it tries all 65,536 constants on all inputs, and checks the search's winner at every radius. The gate runs it in full for the default trick, and on one in 251 constants and inputs for 21 roots, with and without the step. slow/audit.sh runs it in full for 20 roots, including 1 to 12. To audit another root, run `stet build test/audit.stet -o tmp/audit` and then `tmp/audit ROOT`.
+- Scores, winners and the list of fully scored constants are compared with src/plain.tests, which takes no bounds, for chosen and generated roots and constants.
+- **What an error means.** The claims measure it with the program's own float, trick, accurate root and formula, so that these are right is only tested:
+  - The float: every bit pattern, and the rounding between every pair of positive neighbors.
+  - The accurate root, which agrees with bisection to 14 digits on every positive normal for six roots, and on generated roots and inputs.
+  - The trick, the estimate, the Newton step and the formula for an error.
+- That most constants are dropped.
+- The balls' geometry and shades, their captions, the options, the summary's text, and the printing of it all. Generated runs are compared with what the plain search would print. test/oracle.py checks six reports against a search of its own, which uses 30-digit roots and drops nothing. test/survey.sh checks that the survey, and 238 odd runs, print what they did before the search was tuned.
 - That the widest search takes seconds at most, by test/run.sh.
