@@ -52,7 +52,9 @@ pub fn accurate_root(x: F64, root: Root) -> F64 { x.pow(-1.0 / F64(root)) }
 pub fn relative_error(answer: F64, accurate: F64) -> RelativeError {
   claim if not answer.is_finite() { result == F64.infinity() }
 
-  error = (answer - accurate).abs() / accurate.abs()
+  // The inner `abs` lets the prover see that zero's error is exactly 1, and the outer one spares a
+  // test of the result's sign.
+  error = ((answer - accurate).abs() / accurate).abs()
 
   // A NaN is never greater than anything, so it would slip past every test for the worst error.
   if error.is_nan() { F64.infinity() } else { error }
@@ -77,4 +79,6 @@ pub proof fn error_grows_outward(near: F64, far: F64, accurate: F64) {
 pub proof fn zero_is_wholly_wrong(answer: F64, accurate: F64) {
   require is_moderate(accurate)
   claim if answer == 0.0 { relative_error(answer, accurate) == 1.0 }
+
+  if answer == 0.0 { prove accurate / accurate == 1.0 }
 }

@@ -72,7 +72,7 @@ proof fn answers_move_one_way(curve: Curve, run: Run, low: Normal, input: Normal
 
   // Decoding, the step and rounding each keep the inputs' order, or reverse it.
   float16.decoding_keeps_order(low, input)
-  float16.decoding_keeps_order(input, high)
+  float16.decoding_keeps_order(input, high)  // The other half of the span.
   steps_move_one_way(
     run.guess,
     run.power,
