@@ -56,8 +56,19 @@ const cells = List.filled_by(width * height, at => u8(palette_index(at % width, 
 // A ball in some light.
 pub type Ball { palette: [u8; 256] }
 
+// Every tile, and its spot, has the shade that this root gives for its distance from the lamp.
+pub spec fn Ball.is_lit_by(self, reciprocal_root: fn(u16) -> u16) -> Bool {
+  every at in 0..mirrors.size {
+    brightness = mirrors[at].reflected * float16.decode(reciprocal_root(mirrors[at].distance))
+    @palette[fixed_symbols.size + 2 * at] == shade(brightness, tile_shades)
+      and @palette[fixed_symbols.size + 2 * at + 1] == shade(brightness, spot_shades)
+  }
+}
+
 // `reciprocal_root` takes and returns a float's bits.
 pub fn Ball.new(reciprocal_root: fn(u16) -> u16) -> Ball {
+  claim result.is_lit_by(reciprocal_root)
+
   var palette = [u8(0); 256]
   palette[..fixed_symbols.size].copy_from(fixed_symbols)
   for at, mirror in mirrors {

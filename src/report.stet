@@ -44,7 +44,11 @@ pub type Picture { buffer: [u8; picture_height * (line_width + 1)], size: Size }
 
 pub fn Picture.bytes(self) -> [u8] { @buffer[..@size] }
 
-fn lit_by(trick: Trick, magic: u16) -> Ball { Ball.new(input => trick.apply(magic, input)) }
+fn lit_by(trick: Trick, magic: u16) -> Ball {
+  claim result.is_lit_by(input => trick.apply(magic, input))
+
+  Ball.new(input => trick.apply(magic, input))
+}
 
 // The first rows of two balls, with a space between them, and none at a line's end.
 spec fn side_by_side(left: Ball, right: Ball, rows: Int) -> [u8] {
