@@ -1,6 +1,6 @@
 # Magic Constant Prospector
 
-Read as an integer, a float's bits are roughly its logarithm, so `magic - bits(x) / n` is a fair guess at x^(-1/n). This command finds the `magic` with the least worst-case relative error, for any whole n from 1 up. Then it lights two disco balls, one with the winner and one with the poorest constant that it fully scored.
+Read as an integer, a float's bits are roughly its logarithm, so `magic - bits(x) / n` is a fair guess at x^(-1/n). This command finds the `magic` with the least worst-case relative error, for any whole n from 1 to 2^63 - 1. Then it lights two disco balls, one with the winner and one with the poorest constant that it fully scored.
 
     stet build
     tmp/main                   # reciprocal square root
@@ -44,7 +44,7 @@ Poorest   0x577c, worst error 51.6382% at x = 0.014617919921875
 
 ## How it works
 - **The float** (src/float16.stet) has a sign, 4 exponent bits with a bias of 8, and 11 mantissa bits. Its 28,672 positive normals run from 1/128 to just under 128. Subnormals, infinity and NaN are as in IEEE 754.
-- **The trick** (src/trick.stet) subtracts in 16 bits. With `--refine`, a Newton step follows, and is rounded once to the invented float. The accurate root is a 64-bit `pow`.
+- **The trick** (src/trick.stet) subtracts in 16 bits. With `--refine`, a Newton step follows. That's `y + y * (1 - x * y^n) / n`, worked out in 64-bit floats and then rounded to the invented float. The accurate root is a 64-bit `pow`.
 - **The search** (src/search.stet) goes through the range from coarse to fine, and drops a constant as soon as one input's error exceeds the best so far. It first tries the inputs that dropped earlier ones. An input that drops a constant for too small or too large a guess also drops every constant beyond it (src/survivors.stet), so only a few dozen are tried one by one.
 - **A full score** (src/scorer.stet) covers every positive normal without visiting each. It cuts them into pieces whose ends bound their errors (src/bounds.stet), and bisects only those that might hold the worst. The bounds use a quick root (src/scales.stet), but an error that's reported, or that drops a constant, is always measured against the accurate one.
 - **The balls** (src/ball.stet) are lit by a lamp whose light falls off as the reciprocal nth root of the squared distance, worked out by the trick. A constant that's too small dims the tiles, and the spots that they throw on the wall. Their geometry is worked out at build time.
@@ -53,11 +53,13 @@ Poorest   0x577c, worst error 51.6382% at x = 0.014617919921875
 A survey of roots 1 to 100, with and without `--refine`, at the default radius and over all 65,536 constants, is 400 runs. They take about 0.1 s in all, and over half of that is starting the processes. A run needs about 340 KB. The slowest that we've timed, about 3 ms, has a root above 2^46, where no bound can tell the inputs apart and each is measured.
 
 ## What's proved
+An error here is one that's worked out in 64-bit floats, before it's rounded for printing. Where two inputs' errors are within about 10^-15, that arithmetic's rounding decides which is named. NOTES.md has the cases where that shows.
+
 For every root and every range, with or without `--refine`:
 - The search ends, and doesn't panic unless it runs out of stack.
 - Its list of fully scored constants has just those that the scorer scored in full, each once, and all are in the range. The winner and the poorest are on it, with its least and its greatest reported error.
 - No error is overstated: the input that's named has at least that much. When the scorer drops a constant, some input's error really does exceed the limit.
-- The summary and the balls are made from one search's findings. The picture begins with two balls side by side, which the same code lights from the winner on the left and the poorest on the right.
+- The summary and the balls are made from one search's findings. The picture begins with two balls side by side, the winner's on the left and the poorest's on the right. The same code draws both, and lights each tile by the trick's answer with that ball's constant.
 - A range has just the 16-bit constants that are within the radius of its center.
 
 ### Proved from three premises
