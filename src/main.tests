@@ -8,6 +8,14 @@ import ./scorer { Score }
 fn with_tool(scene: fn()) { scenarios.run(main, autostart: false, scene) }
 
 const default_output: [u8] = embed "../test/default.out"
+const saved_reports = embed "../test/reports/"
+
+// The report for `3 --radius 5` is saved as 3_radius_5.out.
+fn expect_saved_report(command: Str) {
+  name = command.replace(" --", "_").replace(" ", "_") + ".out"
+  (_, saved) = saved_reports.first_where(file => file.0 == name) else panic("no report is saved")
+  expect run_command(command) == CommandResult { stdout: saved.utf8_lossy() }
+}
 
 // Returns the rows of one ball from the program's output.
 fn printed_ball(output: Str, first_column: Int) -> List<Text> {
@@ -32,6 +40,11 @@ test "the winner lights the left ball, and the poorest the right" with scenarios
     expect printed_ball(output, ball.width + 1)
       == plain.rows(Ball.new(input => trick.apply(0x4ce0, input)))
   })
+}
+
+test "a constant whose light is infinite doesn't outshine the winner" with scenarios {
+  command = each("2 --refine --radius 65535", "2 --refine --radius 18448")
+  with_tool(() => expect_saved_report(command))
 }
 
 fn plain_score_line(score: Score) -> Text {
