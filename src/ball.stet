@@ -6,6 +6,8 @@
 import math { pi }
 import ./float16
 
+part lemmas/ball
+
 pub const width = 39
 pub const height = 20
 
@@ -43,7 +45,10 @@ const unit_distance_squared = 4.0
 data Tile { band: Int, position: Int }
 
 // What a tile does with the lamp's light. `distance` is the bits whose root the light falls off by.
-data Mirror { distance: u16, reflected: F64 }
+data Mirror { distance: u16, reflected: Reflectance }
+
+// Scaling a light by this can't round it to zero, or make it infinite.
+type Reflectance = F64 where 0.1 <= it <= 2.0
 
 // The geometry is the same on every run, so it's worked out at build time. Each cell of the picture
 // is an index into a palette, which has these two symbols, and then each tile's shade and its
@@ -65,9 +70,26 @@ pub spec fn Ball.is_lit_by(self, reciprocal_root: fn(u16) -> u16) -> Bool {
   }
 }
 
+// Both symbols are `?` if the light is infinite, NaN or negative, and otherwise neither is.
+spec fn shows_light_honestly(tile: u8, spot: u8, light: F64) -> Bool {
+  is_bad = light == F64.infinity() or light.is_nan() or light < 0.0
+  (tile == '?') == is_bad and (spot == '?') == is_bad
+}
+
 // `reciprocal_root` takes and returns a float's bits.
 pub fn Ball.new(reciprocal_root: fn(u16) -> u16) -> Ball {
   claim result.is_lit_by(reciprocal_root)
+
+  // Bad light never passes for a shade, and it spoils only the tile that it falls on.
+  claim every at in 0..mirrors.size {
+    shows_light_honestly(
+      result.palette[fixed_symbols.size + 2 * at],
+      result.palette[fixed_symbols.size + 2 * at + 1],
+      float16.decode(reciprocal_root(mirrors[at].distance)),
+    )
+  } by {
+    shades_are_honest(mirrors[at].reflected, reciprocal_root(mirrors[at].distance))
+  }
 
   var palette = [u8(0); 256]
   palette[..fixed_symbols.size].copy_from(fixed_symbols)

@@ -1,3 +1,4 @@
+import random
 import ./float16 { decode, encode, first_normal, last_normal }
 import ./plain
 import ./trick { Root, accurate_root }
@@ -48,9 +49,13 @@ test "a root that's too small dims most tiles, and brightens none" {
   expect List.filled_by(dim.size, i => dim[i] < accurate[i]).count(it => it) > dim.size / 2
 }
 
-test "light that's negative or NaN shows as nonsense, and not as a shade" {
-  picture = scaled_ball(2, each(-1.0, F64.nan()))
+test "light that's infinite, negative or NaN shows as nonsense, and not as a shade" {
+  picture = scaled_ball(2, each(F64.infinity(), -F64.infinity(), -1.0, F64.nan()))
   expect tile_levels(picture).is_empty() and picture[center_row].has(nonsense)
+}
+
+test "the brightest finite light has the brightest shades" {
+  expect draw(_ => last_normal).join("").bytes.all(symbol => " |@*".has(symbol))
 }
 
 // Works out each cell from the geometry, with no tables.
@@ -65,21 +70,42 @@ fn plain_draw(reciprocal_root: fn(u16) -> u16) -> List<Text> {
 fn plain_cell(column: Int, row: Int, reciprocal_root: fn(u16) -> u16) -> Ascii {
   if tile_at(column, row) is some(tile) {
     is_seam = tile_at(column - 1, row) is some(neighbor) and neighbor != tile
-    if is_seam { ' ' } else { shade(tile.brightness(reciprocal_root), tile_shades) }
+    if is_seam { ' ' } else { tile.plain_shade(reciprocal_root, tile_shades) }
   } else if row < chain_rows and column == center_column {
     '|'
   } else if tile_reflected_at(column, row) is some(tile) {
-    shade(tile.brightness(reciprocal_root), spot_shades)
+    tile.plain_shade(reciprocal_root, spot_shades)
   } else {
     ' '
   }
 }
 
-fn Tile.brightness(self, reciprocal_root: fn(u16) -> u16) -> F64 {
-  @mirror().reflected * decode(reciprocal_root(@mirror().distance))
+// Each shade has an equal share of the brightness from 0 to 1, and the last has all above that too.
+fn Tile.plain_shade(self, reciprocal_root: fn(u16) -> u16, shades: Str) -> Ascii {
+  light = decode(reciprocal_root(@mirror().distance))
+  if light == F64.infinity() or light.is_nan() or light < 0.0 { return '?' }
+  brightness = @mirror().reflected * light
+  var level = 0
+  while level < shades.size - 1 and brightness * F64(shades.size) >= F64(level + 1) { level += 1 }
+  Ascii(shades[level])
 }
 
 test "the picture matches the plain version's, for any root and constant" (seed: u64) {
   (trick, magic) = plain.any_trick_and_magic(seed)
   expect draw(input => trick.apply(magic, input)) == plain_draw(input => trick.apply(magic, input))
+}
+
+// Zero, the faintest, an ordinary one, the brightest, infinity and the two NaNs at the ends.
+const magnitudes: List<u16> = [0, 1, encode(1.0), last_normal, 0x7800, 0x7801, 0x7fff]
+
+test "the picture matches the plain version's, when each tile has its own kind of light" (
+  seed: u64,
+) {
+  var rng = random.new(seed), lights = Map<u16, u16>()
+  for mirror in mirrors {
+    sign = if rng.below(4) == 0 { float16.sign_bit } else { 0 }
+    lights[mirror.distance] = sign | magnitudes[rng.below(magnitudes.size)]
+  }
+
+  expect draw(input => lights[input]) == plain_draw(input => lights[input])
 }
