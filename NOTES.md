@@ -8,7 +8,6 @@
   - Of inputs whose errors are exactly equal, the lowest may not be named. `3` names 57.609375, which ties with 0.014064788818359375.
 - Should a tiny error print as 0.0000%? The winner's does from a root of about 9,705,000, and so looks exact. Significant digits would show it.
 - Should the Newton step be exact before it's rounded? It's worked out in 64-bit floats, which can turn a near tie into a tie, and the errors are those of that step. The poorest of `46 --refine` has 50.4436%, where an exact step would have 50.4449%.
-- Should infinite light be drawn as `?`, like NaN? It gets the brightest shade, so the poorest of `2 --refine --radius 65535` outshines the winner. Rule 4 is taken to be about the error, which is printed as infinite.
 - Should the report say when the winner is at the range's edge, where a wider search may do better? It doesn't, as in `3 --radius 5`.
 
 ## Rules that must always hold
@@ -18,6 +17,7 @@
 4. A constant that gives NaN or infinity for some input never looks good.
 5. The two balls are lit by the winner and by the poorest constant that was fully scored, and differ in nothing else.
 6. Thousands of constants take seconds at most, whichever root I ask for.
+7. No tile or spot whose light is infinite, NaN or negative is drawn as if it were properly lit.
 
 ## Other rules
 - Errors are printed as percentages, rounded to four places, so one under 0.00005% shows as 0.0000%. The search compares them unrounded.
@@ -25,7 +25,7 @@
 - The search begins at the range's low end, with no best to keep up with, so that constant is always the poorest that's fully scored.
 - The range stops at 0x0000 and 0xffff, however large the radius. A root or a radius of 2^63 or more is refused.
 - The subtraction wraps, so a constant far from the estimate can give a negative number, infinity or NaN. The last two count as an infinite error. The default range's poorest for a root of 1 is such a constant.
-- Light that's negative or NaN is drawn as `?`.
+- Light of zero gets the darkest shade, even if its sign bit is set. It doesn't count as negative.
 - For a root of 1, the largest inputs' guesses are subnormal, where bits are no longer like a logarithm. Their errors count like any others, so the best error is 7.18%, where the middle of the range alone would allow about 5%.
 - With `--refine`, the step is always taken, even where it makes the winner's error worse, as it does for many roots from 3,801 up.
 - A bad command line exits with 2, and prints nothing on standard output.

@@ -47,7 +47,7 @@ Poorest   0x577c, worst error 51.6382% at x = 0.014617919921875
 - **The trick** (src/trick.stet) subtracts in 16 bits. With `--refine`, a Newton step follows. That's `y + y * (1 - x * y^n) / n`, worked out in 64-bit floats and then rounded to the invented float. The accurate root is a 64-bit `pow`.
 - **The search** (src/search.stet) goes through the range from coarse to fine, and drops a constant as soon as one input's error exceeds the best so far. It first tries the inputs that dropped earlier ones. An input that drops a constant for too small or too large a guess also drops every constant beyond it (src/survivors.stet), so only a few dozen are tried one by one.
 - **A full score** (src/scorer.stet) covers every positive normal without visiting each. It cuts them into pieces whose ends bound their errors (src/bounds.stet), and bisects only those that might hold the worst. The bounds use a quick root (src/scales.stet), but an error that's reported, or that drops a constant, is always measured against the accurate one.
-- **The balls** (src/ball.stet) are lit by a lamp whose light falls off as the reciprocal nth root of the squared distance, worked out by the trick. A constant that's too small dims the tiles, and the spots that they throw on the wall. Their geometry is worked out at build time.
+- **The balls** (src/ball.stet) are lit by a lamp whose light falls off as the reciprocal nth root of the squared distance, worked out by the trick. A constant that's too small dims the tiles, and the spots that they throw on the wall. A tile whose light is infinite, NaN or negative is drawn as `?`, and so are its spots. Any other light has a shade, however bright it is. The balls' geometry is worked out at build time.
 
 ## Speed
 A survey of roots 1 to 100, with and without `--refine`, at the default radius and over all 65,536 constants, is 400 runs. They take about 0.1 s in all, and over half of that is starting the processes. A run needs about 340 KB. The slowest that we've timed, about 3 ms, has a root above 2^46, where no bound can tell the inputs apart and each is measured.
@@ -60,6 +60,7 @@ For every root and every range, with or without `--refine`:
 - Its list of fully scored constants has just those that the scorer scored in full, each once, and all are in the range. The winner and the poorest are on it, with its least and its greatest reported error.
 - No error is overstated: the input that's named has at least that much. When the scorer drops a constant, some input's error really does exceed the limit.
 - The summary and the balls are made from one search's findings. The picture begins with two balls side by side, the winner's on the left and the poorest's on the right. The same code draws both, and lights each tile by the trick's answer with that ball's constant.
+- In either ball, the symbols for a tile and for its spots are `?` exactly when that tile's light is infinite, NaN or negative. Which cells show which tile is only tested.
 - A range has just the 16-bit constants that are within the radius of its center.
 
 ### Proved from three premises
@@ -83,5 +84,5 @@ That covers the search's order, the bisections, where the pieces are cut, the bo
   - The accurate root, which agrees with bisection to 14 digits on every positive normal for six roots, and on generated roots and inputs.
   - The trick, the estimate, the Newton step and the formula for an error.
 - That most constants are dropped.
-- The balls' geometry and shades, their captions, the options, the summary's text, and the printing of it all. Generated runs are compared with what the plain search would print. test/oracle.py checks six reports against a search of its own, which uses 30-digit roots and drops nothing. test/survey.sh checks that the survey, and 238 odd runs, print what they did before the search was tuned.
+- The balls' geometry, which shade a proper light gets, their captions, the options, the summary's text, and the printing of it all. Generated runs are compared with what the plain search would print. test/oracle.py checks six reports against a search of its own, which uses 30-digit roots and drops nothing. test/survey.sh checks that the survey, and 238 odd runs, match saved checksums, whose scores and winners date from before the search was tuned.
 - That the widest search takes seconds at most, by test/run.sh.

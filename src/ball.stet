@@ -31,7 +31,7 @@ const spot_shades = "  .+*"
 // The share of the wall that catches a tile's reflection.
 const spot_density = 0.13
 
-// For light that came out negative or NaN.
+// For light that came out infinite, negative or NaN.
 const nonsense = '?'
 
 data Vector { x: F64, y: F64, z: F64 }
@@ -192,10 +192,10 @@ fn noise(row: Int, column: Int) -> F64 {
   F64(((seed ^ (seed >> 15)) *% 0x85eb_ca6b) >> 24) / 255.0
 }
 
-// A brightness of 1 or more is as bright as text can show.
+// A finite brightness of 1 or more is as bright as text can show.
 fn shade(brightness: F64, shades: Str) -> Ascii {
   require shades.size > 0
 
-  if not (brightness >= 0.0) { return nonsense }
+  if not (brightness.is_finite() and brightness >= 0.0) { return nonsense }
   Ascii(shades[(brightness * F64(shades.size)).to_int_clamped(0, shades.size - 1)])
 }
