@@ -1,15 +1,5 @@
 # Notes
 
-## Open questions
-- SPEC.md doesn't say what kind of error is meant. It's taken to be relative: the distance from the accurate root, divided by that root.
-- SPEC.md doesn't say who wins a tie. The lowest constant does.
-- Is a 64-bit root accurate enough to name the worst input? It's taken to be, though a finer measure would name another in two cases:
-  - From a root of about 2 * 10^12, the winner's named input may not be its worst. `44000000000000000` names 11.50390625, whose error is half that of 0.0078125. Both print as 0.0000%.
-  - Of inputs whose errors are exactly equal, the lowest may not be named. `3` names 57.609375, which ties with 0.014064788818359375.
-- Should a tiny error print as 0.0000%? The winner's does from a root of about 9,705,000, and so looks exact. Significant digits would show it.
-- Should the Newton step be exact before it's rounded? It's worked out in 64-bit floats, which can turn a near tie into a tie, and the errors are those of that step. The poorest of `46 --refine` has 50.4436%, where an exact step would have 50.4449%.
-- Should the report say when the winner is at the range's edge, where a wider search may do better? It doesn't, as in `3 --radius 5`.
-
 ## Rules that must always hold
 1. A worst-case error that I'm shown is the true maximum: some positive normal input has that error, and none has more.
 2. Errors are measured against an accurate root, which owes nothing to the trick.
@@ -18,10 +8,18 @@
 5. The two balls are lit by the winner and by the poorest constant that was fully scored, and differ in nothing else.
 6. Thousands of constants take seconds at most, whichever root I ask for.
 7. No tile or spot whose light is infinite, NaN or negative is drawn as if it were properly lit.
+8. The note about the range's edge is there exactly when the winner is at an end of the printed range.
 
 ## Other rules
-- Errors are printed as percentages, rounded to four places, so one under 0.00005% shows as 0.0000%. The search compares them unrounded.
+- Errors are relative: the distance from the accurate root, divided by that root.
+- Of constants that tie, the lowest wins.
+- Errors are printed as percentages, rounded to four places, so one under 0.00005% shows as 0.0000%. The winner's does from a root of about 9,705,000, though it isn't exact. The search compares errors unrounded.
 - If several inputs share the worst error, the lowest is named. "Share" means equal in 64-bit floats.
+- 64-bit arithmetic is the measure, for the accurate root, for the Newton step, and for which input is named as the worst. That brings these limits:
+  - From a root of about 2 * 10^12, the winner's named input may not be the one that a finer measure would find worst. `44000000000000000` names 11.50390625, whose exact error is half that of 0.0078125. Both print as 0.0000%.
+  - Of inputs whose exact errors are equal, the lowest may not be named. `3` names 57.609375, which ties with 0.014064788818359375.
+  - The Newton step's arithmetic can turn a near tie into a tie before it's rounded, and the errors are those of that step. The poorest of `46 --refine` has 50.4436%, where an exact step would have 50.4449%.
+- The note about the range's edge comes once, right after the `Poorest` line, also at a radius of 0, and whether or not a wider search would do better. The range doesn't grow, and the exit code stays 0.
 - The search begins at the range's low end, with no best to keep up with, so that constant is always the poorest that's fully scored.
 - The range stops at 0x0000 and 0xffff, however large the radius. A root or a radius of 2^63 or more is refused.
 - The subtraction wraps, so a constant far from the estimate can give a negative number, infinity or NaN. The last two count as an infinite error. The default range's poorest for a root of 1 is such a constant.
