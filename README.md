@@ -42,6 +42,14 @@ Poorest   0x577c, worst error 51.6382% at x = 0.014617919921875
              winner 0x5f76                          poorest 0x577c
 ```
 
+When the winner is the range's lowest or highest constant, as in `3 --radius 5`, this follows the `Poorest` line:
+
+```text
+Note      the winner is at the range's edge, so a larger --radius may do better
+```
+
+A report with no note still promises only the best constant in its range. `1 --refine --radius 10` has none, and names 0x7f59 at 0.6590%, but the default radius finds 0x7f6d at 0.5334%.
+
 ## How it works
 - **The float** (src/float16.stet) has a sign, 4 exponent bits with a bias of 8, and 11 mantissa bits. Its 28,672 positive normals run from 1/128 to just under 128. Subnormals, infinity and NaN are as in IEEE 754.
 - **The trick** (src/trick.stet) subtracts in 16 bits. With `--refine`, a Newton step follows. That's `y + y * (1 - x * y^n) / n`, worked out in 64-bit floats and then rounded to the invented float. The accurate root is a 64-bit `pow`.
@@ -61,6 +69,7 @@ For every root and every range, with or without `--refine`:
 - No error is overstated: the input that's named has at least that much. When the scorer drops a constant, some input's error really does exceed the limit.
 - The summary and the balls are made from one search's findings. The picture begins with two balls side by side, the winner's on the left and the poorest's on the right. The same code draws both, and lights each tile by the trick's answer with that ball's constant.
 - In either ball, the symbols for a tile and for its spots are `?` exactly when that tile's light is infinite, NaN or negative. Which cells show which tile is only tested.
+- The summary ends with the note exactly when the winner is the lowest or the highest constant of the range that was searched. That the `Range` and `Winner` lines print those constants is only tested.
 - A range has just the 16-bit constants that are within the radius of its center.
 
 ### Proved from three premises
@@ -84,5 +93,5 @@ That covers the search's order, the bisections, where the pieces are cut, the bo
   - The accurate root, which agrees with bisection to 14 digits on every positive normal for six roots, and on generated roots and inputs.
   - The trick, the estimate, the Newton step and the formula for an error.
 - That most constants are dropped.
-- The balls' geometry, which shade a proper light gets, their captions, the options, the summary's text, and the printing of it all. Generated runs are compared with what the plain search would print. test/oracle.py checks six reports against a search of its own, which uses 30-digit roots and drops nothing. test/survey.sh checks that the survey, and 238 odd runs, match saved checksums, whose scores and winners date from before the search was tuned.
+- The balls' geometry, which shade a proper light gets, their captions, the options, the rest of the summary's text, and the printing of it all. Generated runs are compared with what the plain search would print, and a few with the whole reports in test/reports. test/oracle.py checks six reports against a search of its own, which uses 30-digit roots and drops nothing. test/survey.sh checks that the survey, and 238 odd runs, match saved checksums, whose scores and winners date from before the search was tuned.
 - That the widest search takes seconds at most, by test/run.sh.

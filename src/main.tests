@@ -47,6 +47,16 @@ test "a constant whose light is infinite doesn't outshine the winner" with scena
   with_tool(() => expect_saved_report(command))
 }
 
+test "a winner at either end of the range gets one note, even if nothing beats it" with scenarios {
+  command = each("3 --radius 5", "1 --radius 5", "2 --radius 0", "2 --radius 6")
+  with_tool(() => expect_saved_report(command))
+}
+
+test "a winner inside the range gets no note, even if a wider search beats it" with scenarios {
+  command = each("2 --radius 7", "1 --refine --radius 10")
+  with_tool(() => expect_saved_report(command))
+}
+
 fn plain_score_line(score: Score) -> Text {
   error = if score.error.is_finite() { "{(score.error * 100.0).to_fixed(4)}%" } else { "infinite" }
   "0x{score.magic.hex(4)}, worst error {error} at x = {decode(score.worst_input)}"
@@ -63,19 +73,22 @@ fn plain_lines(trick: Trick, radius: Int) -> List<Text> {
   dropped = (high - low + 1 - finishers.size).with_commas()
   left = plain.rows(Ball.new(input => trick.apply(winner.magic, input)))
   right = plain.rows(Ball.new(input => trick.apply(poorest.magic, input)))
-  summary: List<Text> = [
+  var summary: List<Text> = [
     "Range     0x{low.hex(4)} to 0x{high.hex(4)}, around the estimate 0x{center.hex(4)}",
     "Tried     {tried}: {finishers.size.with_commas()} fully scored, {dropped} dropped",
     "Winner    {plain_score_line(winner)}",
     "Poorest   {plain_score_line(poorest)}",
-    "",
   ]
+
+  if not (low < winner.magic < high) {
+    summary.push("Note      the winner is at the range's edge, so a larger --radius may do better")
+  }
 
   balls = List.filled_by(ball.height, row => Text("{left[row]} {right[row]}".trim_end()))
   captions = "winner 0x{winner.magic.hex(4)}".pad_start(26)
     + "poorest 0x{poorest.magic.hex(4)}".pad_start(40)
 
-  summary + balls + ["", captions]
+  summary + [""] + balls + ["", captions]
 }
 
 test "the counts, scores and balls are the plain search's, for any root" (seed: u64)

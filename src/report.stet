@@ -14,7 +14,13 @@ const picture_height = ball.height + 2
 // summary grows in one block, and the picture is on the stack.
 const usual_summary_size = 512
 
+const edge_note =
+  "\nNote      the winner is at the range's edge, so a larger --radius may do better"
+
 pub fn summary(trick: Trick, range: Range, findings: Findings) -> Text {
+  // It ends with the note exactly when the winner is the range's lowest or highest constant.
+  claim result.ends_with(edge_note) == [range.low, range.high].has(findings.winner.magic)
+
   refinement = if trick.is_refined { ", then one Newton step" } else { "" }
   tried = range.size().with_noun("constant")
   finished = findings.finishers.size.with_commas()
@@ -31,6 +37,13 @@ pub fn summary(trick: Trick, range: Range, findings: Findings) -> Text {
 
   add_score(edit text, "Winner ", findings.winner)
   add_score(edit text, "Poorest", findings.poorest)
+
+  // It ends in a number so far, so it can't end with the note by chance.
+  prove text[text.size - 1] != edge_note[edge_note.size - 1]
+  if findings.winner.magic == range.low or findings.winner.magic == range.high {
+    text.add(edge_note)
+  }
+
   text
 }
 

@@ -1,0 +1,30 @@
+Target    x^(-1/2), guessed as magic - bits(x) / 2
+Float     1 sign, 4 exponent and 11 mantissa bits, bias 8
+Inputs    all 28,672 positive normals
+Range     0x5f75 to 0x5f83, around the estimate 0x5f7c
+Tried     15 constants: 2 fully scored, 13 dropped
+Winner    0x5f76, worst error 3.4306% at x = 0.010066986083984375
+Poorest   0x5f75, worst error 3.4532% at x = 0.01456451416015625
+
+       ***         |    +       +              ***         |    +       +
+     *   *         |      +        + +       *   *         |      +        + +
+              %% %% @@@ +                             %% %% @@@ +
+          %%% %%%%% @@@@@@ ++                     %%% %%%%% @@@@@@ ++
+  **    * @@@@ @@@@ ##### ****            **    * @@@@ @@@@ ##### ****
+   *  ** @@@@ @@@@@ ###### **** :          *  ** @@@@ @@@@@ ###### **** :
+     ++ @@@ @@@@ ****** ==== +++ +           ++ @@@ @@@@ ****** ==== +++ +
+ *  ++ @@@ @@@@@ ****** ===== +++ +      *  ++ @@@ @@@@@ ****** ===== +++ +
+    = ** @@@@ @@@@@ ****** :::: ::          = ** @@@@ @@@@@ ****** :::: ::
+    = ** @@@@ @@@@@ ****** :::: ::          = ** @@@@ @@@@@ ****** :::: ::
+.   * == ++++ ===== ****** ==== ::      .   * == ++++ ===== ****** ==== ::
+    * == ++++ ===== ****** ==== ::          * == ++++ ===== ****** ==== ::
+    == --- ----- :::::: ::::: ::: +         == --- ----- :::::: ::::: ::: +
+     == --- ---- :::::: :::: ::: +           == --- ---- :::::: :::: ::: +
+      :: :::: ***** :::::: :::: .             :: :::: ***** :::::: :::: .
+        : :::: **** ::::: ::::                  : :::: **** ::::: ::::
+          --- ::::: ------ ==                     --- ::::: ------ ==
+              -- :: --- =                             -- :: --- =
+              + +                                     + +
+       ++     ++                               ++     ++
+
+             winner 0x5f76                          poorest 0x5f75
