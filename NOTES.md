@@ -1,16 +1,23 @@
 # Notes
 
 ## Rules that must always hold
-1. A worst-case error that I'm shown is the true maximum: some positive normal input has that error, and none has more.
+1. A worst-case error that I'm shown is the true maximum: some positive normal of the chosen float has that error, and none has more.
 2. Errors are measured against an accurate root, which owes nothing to the trick.
 3. The winner is the constant that I'd get by trying every constant in the range on every input.
 4. A constant that gives NaN or infinity for some input never looks good.
 5. The two balls are lit by the winner and by the poorest constant that was fully scored, and differ in nothing else.
-6. Thousands of constants take seconds at most, whichever root I ask for.
+6. Thousands of constants take seconds at most, whichever root and float I ask for.
 7. No tile or spot whose light is infinite, NaN or negative is drawn as if it were properly lit.
 8. The note about the range's edge is there exactly when the winner is at an end of the printed range.
+9. Half's and bfloat16's bits and rounding are exactly the real floats'. So without `--refine`, the winner has in my own code just the worst error that I was shown.
+10. The note that says not to use the winner is there exactly when its unrounded error is 100% or more, or infinite.
 
 ## Other rules
+- `--float` takes `invented`, which is the default, `half` or `bfloat16`. The inputs, the estimate, the default radius, the Newton step's rounding and the balls' light all follow it. The examples below are for the invented float, unless they name another.
+- The default radius is one doubling of the float: 2048, 1024 or 128. A radius that's given is used as given.
+- Every positive normal is an input, even one whose root is too small to be normal.
+- The Newton step, and each tile's distance, is rounded once from 64 bits to the float, with a tie going to even. It may become subnormal or infinite.
+- An input is printed with the fewest digits that read back as it in 64 bits. Below 0.000001, and from 10^21 up, it has an exponent.
 - Errors are relative: the distance from the accurate root, divided by that root.
 - Of constants that tie, the lowest wins.
 - Errors are printed as percentages, rounded to four places, so one under 0.00005% shows as 0.0000%. The winner's does from a root of about 9,705,000, though it isn't exact. The search compares errors unrounded.
@@ -20,6 +27,7 @@
   - Of inputs whose exact errors are equal, the lowest may not be named. `3` names 57.609375, which ties with 0.014064788818359375.
   - The Newton step's arithmetic can turn a near tie into a tie before it's rounded, and the errors are those of that step. The poorest of `46 --refine` has 50.4436%, where an exact step would have 50.4449%.
 - The note about the range's edge comes once, right after the `Poorest` line, also at a radius of 0, and whether or not a wider search would do better. The range doesn't grow, and the exit code stays 0.
+- The note that says not to use the winner comes last before the blank line. The balls are still drawn, and the exit code stays 0.
 - The search begins at the range's low end, with no best to keep up with, so that constant is always the poorest that's fully scored.
 - The range stops at 0x0000 and 0xffff, however large the radius. A root or a radius of 2^63 or more is refused.
 - The subtraction wraps, so a constant far from the estimate can give a negative number, infinity or NaN. The last two count as an infinite error. The default range's poorest for a root of 1 is such a constant.
