@@ -1,8 +1,8 @@
 // A quick x^(1/root), for bounds. It takes two small tables and a cubic, and no call of `pow`.
-import ./float16 { Normal, bias, decode, first_normal, normal_count, octave }
+import ./float16 { Normal, bias, decode, first_normal, octave }
 import ./trick { Root, accurate_root, is_moderate }
 
-const octave_count = normal_count / octave
+const octave_count = 14
 
 // An octave is cut into slices, so that any significand is within 1/64 of its slice's center.
 const slice_count = 32

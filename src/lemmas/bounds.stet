@@ -71,8 +71,8 @@ proof fn answers_move_one_way(curve: Curve, run: Run, low: Normal, input: Normal
   prove last.is_finite() or not decode(encode(last)).is_finite()
 
   // Decoding, the step and rounding each keep the inputs' order, or reverse it.
-  float16.decoding_keeps_order(low, input)
-  float16.decoding_keeps_order(input, high)  // The other half of the span.
+  float16.decoding_keeps_order(:invented, low, input)
+  float16.decoding_keeps_order(:invented, input, high)  // The other half of the span.
   steps_move_one_way(
     run.guess,
     run.power,
@@ -82,11 +82,11 @@ proof fn answers_move_one_way(curve: Curve, run: Run, low: Normal, input: Normal
     curve.trick.root,
   )
   if first <= middle <= last {
-    float16.rounding_keeps_order(first, middle)
-    float16.rounding_keeps_order(middle, last)
+    float16.rounding_keeps_order(:invented, first, middle)
+    float16.rounding_keeps_order(:invented, middle, last)
   } else if last <= middle <= first {
-    float16.rounding_keeps_order(last, middle)
-    float16.rounding_keeps_order(middle, first)
+    float16.rounding_keeps_order(:invented, last, middle)
+    float16.rounding_keeps_order(:invented, middle, first)
   }
 }
 

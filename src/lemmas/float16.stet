@@ -1,56 +1,61 @@
 part of float16
 
-pub proof fn decoding_keeps_order(low: u16, high: u16) {
-  require low <= high <= infinity_bits
-  claim 0.0 <= decode(low) <= decode(high)
+pub proof fn decoding_keeps_order(float: Float, low: u16, high: u16) {
+  require low <= high <= float.infinity_bits()
+  claim 0.0 <= float.decode(low) <= float.decode(high)
 
-  if high < first_normal {
-    prove 0.0 <= decode(low) <= decode(high)
-  } else if low >= first_normal {
-    prove 0.0 <= decode(low) <= decode(high) by bits
+  if high < float.first_normal() {
+    prove 0.0 <= float.decode(low) <= float.decode(high)
+  } else if low >= float.first_normal() {
+    prove 0.0 <= float.decode(low) <= float.decode(high) by bits
   } else {
-    prove 0.0 <= decode(low) <= smallest_normal
-    prove decode(high) >= smallest_normal by bits
+    prove 0.0 <= float.decode(low) <= float.smallest_normal()
+    prove float.decode(high) >= float.smallest_normal() by bits
   }
 }
 
-pub proof fn rounding_keeps_order(low: F64, high: F64) {
+pub proof fn rounding_keeps_order(float: Float, low: F64, high: F64) {
   require low <= high
-  claim decode(encode(low)) <= decode(encode(high))
+  claim float.decode(float.encode(low)) <= float.decode(float.encode(high))
 
-  rounding_keeps_sign(low)
-  rounding_keeps_sign(high)
+  rounding_keeps_sign(float, low)
+  rounding_keeps_sign(float, high)
   if low.abs() <= high.abs() {
-    rounding_keeps_magnitudes_in_order(low.abs(), high.abs())
+    rounding_keeps_magnitudes_in_order(float, low.abs(), high.abs())
   } else {
-    rounding_keeps_magnitudes_in_order(high.abs(), low.abs())
+    rounding_keeps_magnitudes_in_order(float, high.abs(), low.abs())
   }
 }
 
-proof fn rounding_keeps_sign(number: F64) {
+proof fn rounding_keeps_sign(float: Float, number: F64) {
   require not number.is_nan()
 
-  spec magnitude = decode(encode_magnitude(number.abs()))
-  claim if number >= 0.0 { decode(encode(number)) == magnitude }
-  claim if number <= 0.0 { decode(encode(number)) == -magnitude }
+  spec magnitude = float.decode(float.encode_magnitude(number.abs()))
+  claim if number >= 0.0 { float.decode(float.encode(number)) == magnitude }
+  claim if number <= 0.0 { float.decode(float.encode(number)) == -magnitude }
 }
 
-proof fn rounding_keeps_magnitudes_in_order(low: F64, high: F64) {
+proof fn rounding_keeps_magnitudes_in_order(float: Float, low: F64, high: F64) {
   require 0.0 <= low <= high
-  claim 0.0 <= decode(encode_magnitude(low)) <= decode(encode_magnitude(high))
+  claim 0.0
+    <= float.decode(float.encode_magnitude(low))
+    <= float.decode(float.encode_magnitude(high))
 
-  if high < smallest_normal {
-    prove 0.0 <= low / subnormal_step <= high / subnormal_step <= F64(octave)
+  if high < float.smallest_normal() {
     prove 0.0
-      <= (low / subnormal_step).round_half_even()
-      <= (high / subnormal_step).round_half_even()
-      <= F64(octave)
-    prove encode_magnitude(low) <= encode_magnitude(high)
-  } else if low >= smallest_normal {
-    prove encode_magnitude(low) <= encode_magnitude(high)
+      <= low / float.subnormal_step()
+      <= high / float.subnormal_step()
+      <= F64(float.octave())
+    prove 0.0
+      <= (low / float.subnormal_step()).round_half_even()
+      <= (high / float.subnormal_step()).round_half_even()
+      <= F64(float.octave())
+    prove float.encode_magnitude(low) <= float.encode_magnitude(high)
+  } else if low >= float.smallest_normal() {
+    prove float.encode_magnitude(low) <= float.encode_magnitude(high)
   } else {
-    prove encode_magnitude(low) <= first_normal <= encode_magnitude(high)
+    prove float.encode_magnitude(low) <= float.first_normal() <= float.encode_magnitude(high)
   }
 
-  decoding_keeps_order(encode_magnitude(low), encode_magnitude(high))
+  decoding_keeps_order(float, float.encode_magnitude(low), float.encode_magnitude(high))
 }

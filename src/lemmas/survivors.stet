@@ -28,7 +28,7 @@ proof fn sides_hold(trick: Trick, magic: u16, other: u16, input: Normal) {
   } else if far > last_normal {
     wild_guess_is_wholly_wrong(trick, other, input)
   } else {
-    float16.decoding_keeps_order(min(near, far), max(near, far))
+    float16.decoding_keeps_order(:invented, min(near, far), max(near, far))
     error_grows_outward(decode(near), decode(far), accurate_root(decode(input), trick.root))
   }
 }
