@@ -1,7 +1,7 @@
 // The slow and obvious versions, which take no bounds and skip nothing on trust.
 import random
 import ./ball { Ball }
-import ./float16 { decode }
+import ./float16 { Float, decode }
 import ./scorer { Score }
 import ./trick { Trick }
 
@@ -76,10 +76,15 @@ pub fn rows(lit: Ball) -> List<Text> {
 
 // Generated roots are mostly tiny or huge, and generated constants mostly wild. This picks a root
 // of any number of bits, and more often than not a constant that's close to its estimate.
-pub fn any_trick_and_magic(seed: u64) -> (Trick, u16) {
+pub fn any_trick_and_magic(seed: u64, float: Float = :invented) -> (Trick, u16) {
   var rng = random.new(seed)
   bits = 1 + rng.below(if rng.below(4) == 0 { 62 } else { 13 })
-  trick = Trick { root: 1 + rng.below(1 << bits), is_refined: rng.below(2) == 0 }
-  spread = [16, 256, 4096, 65_536, 65_536][rng.below(5)]
+  trick = Trick { root: 1 + rng.below(1 << bits), is_refined: rng.below(2) == 0, float }
+  spread = [16, float.octave() / 8, float.octave() * 2, 65_536, 65_536][rng.below(5)]
   (trick, u16.wrap(trick.estimate() + rng.below(spread) - spread / 2))
+}
+
+// Turns a generated number into the bits of a positive normal.
+pub fn normal_at(float: Float, position: u16) -> u16 {
+  float.first_normal() + position % u16(float.normal_count())
 }

@@ -1,5 +1,5 @@
 // The bit trick for x^(-1/root), and the accurate root that it's measured against.
-import ./float16
+import ./float16 { Float }
 
 pub type Root = Int where it >= 1, "must be 1 or more"
 
@@ -11,7 +11,7 @@ pub type RelativeError = F64 where it >= 0.0
 // the largest miss as small as it can be.
 const log_correction = 0.0430357
 
-pub data Trick { root: Root, is_refined: Bool = false }
+pub data Trick { root: Root, is_refined: Bool = false, float: Float = :invented }
 
 // Returns the bits of the trick's answer for the float with these bits.
 pub fn Trick.apply(self, magic: u16, input: u16) -> u16 {
@@ -19,17 +19,17 @@ pub fn Trick.apply(self, magic: u16, input: u16) -> u16 {
   claim terminates
 
   guess = @guess(magic, input)
-  if @is_refined { newton_step(guess, input, @root) } else { guess }
+  if @is_refined { @newton_step(guess, input) } else { guess }
 }
 
 // It wraps as a 16-bit register would, so a wild constant gives negative numbers and NaNs.
 pub fn Trick.guess(self, magic: u16, input: u16) -> u16 { magic -% u16(Int(input) / @root) }
 
 // Takes one step of Newton's method toward y^-root = x. Like a fused multiply-add, it works in more
-// precision and rounds to the invented float only at the end.
-fn newton_step(guess: u16, input: u16, root: Root) -> u16 {
-  y = float16.decode(guess)
-  float16.encode(unrounded_step(y, y.powi(root), float16.decode(input), root))
+// precision and rounds to the 16-bit float only at the end.
+fn Trick.newton_step(self, guess: u16, input: u16) -> u16 {
+  y = @float.decode(guess)
+  @float.encode(unrounded_step(y, y.powi(@root), @float.decode(input), @root))
 }
 
 // `power` is y^root, which inputs with the same guess can share.
@@ -41,12 +41,12 @@ pub fn unrounded_step(y: F64, power: F64, x: F64, root: Root) -> F64 {
 // octave * (log2(x) + bias - log_correction). Put that into log2(y) = -log2(x) / root, and the bits
 // of y come out as this constant, less the bits of x over the root.
 pub fn Trick.estimate(self) -> u16 {
-  bits_of_one = F64(float16.octave) * (F64(float16.bias) - log_correction)
+  bits_of_one = F64(@float.octave()) * (F64(@float.bias) - log_correction)
   estimate = (1.0 + 1.0 / F64(@root)) * bits_of_one
   u16(estimate.round().to_int() else panic("the estimate is finite"))
 }
 
-// Works in F64, whose mantissa is 41 bits longer than the invented float's.
+// Works in F64, whose mantissa is at least 41 bits longer than a 16-bit float's.
 pub fn accurate_root(x: F64, root: Root) -> F64 { x.pow(-1.0 / F64(root)) }
 
 pub fn relative_error(answer: F64, accurate: F64) -> RelativeError {
@@ -62,8 +62,8 @@ pub fn relative_error(answer: F64, accurate: F64) -> RelativeError {
 
 // One answer's error, with its accurate root worked out afresh.
 pub spec fn true_error(trick: Trick, magic: u16, input: u16) -> F64 {
-  answer = float16.decode(trick.apply(magic, input))
-  relative_error(answer, accurate_root(float16.decode(input), trick.root))
+  answer = trick.float.decode(trick.apply(magic, input))
+  relative_error(answer, accurate_root(trick.float.decode(input), trick.root))
 }
 
 // Every root of a positive normal is in this range, and so is its reciprocal.
