@@ -4,7 +4,7 @@
 // lamp's light falls off as the reciprocal root of the squared distance from it, so a root of 1
 // gives the inverse-square law. The caller supplies that root.
 import math { pi }
-import ./float16
+import ./float16 { Float }
 
 part lemmas/ball
 
@@ -44,8 +44,9 @@ const unit_distance_squared = 4.0
 // Bands count from the top, and a band's tiles from its left edge.
 data Tile { band: Int, position: Int }
 
-// What a tile does with the lamp's light. `distance` is the bits whose root the light falls off by.
-data Mirror { distance: u16, reflected: Reflectance }
+// What a tile does with the lamp's light. The light falls off by the root of `distance`, which is
+// kept in 64 bits so that it's rounded just once, straight to the chosen float.
+data Mirror { distance: F64, reflected: Reflectance }
 
 // Scaling a light by this can't round it to zero, or make it infinite.
 type Reflectance = F64 where 0.1 <= it <= 2.0
@@ -62,9 +63,10 @@ const cells = List.filled_by(width * height, at => u8(palette_index(at % width, 
 pub type Ball { palette: [u8; 256] }
 
 // Every tile, and its spot, has the shade that this root gives for its distance from the lamp.
-pub spec fn Ball.is_lit_by(self, reciprocal_root: fn(u16) -> u16) -> Bool {
+pub spec fn Ball.is_lit_by(self, float: Float, reciprocal_root: fn(u16) -> u16) -> Bool {
   every at in 0..mirrors.size {
-    brightness = mirrors[at].reflected * float16.decode(reciprocal_root(mirrors[at].distance))
+    brightness =
+      mirrors[at].reflected * float.decode(reciprocal_root(float.encode(mirrors[at].distance)))
     @palette[fixed_symbols.size + 2 * at] == shade(brightness, tile_shades)
       and @palette[fixed_symbols.size + 2 * at + 1] == shade(brightness, spot_shades)
   }
@@ -76,25 +78,29 @@ spec fn shows_light_honestly(tile: u8, spot: u8, light: F64) -> Bool {
   (tile == '?') == is_bad and (spot == '?') == is_bad
 }
 
-// `reciprocal_root` takes and returns a float's bits.
-pub fn Ball.new(reciprocal_root: fn(u16) -> u16) -> Ball {
-  claim result.is_lit_by(reciprocal_root)
+// `reciprocal_root` takes and returns the float's bits.
+pub fn Ball.new(float: Float, reciprocal_root: fn(u16) -> u16) -> Ball {
+  claim result.is_lit_by(float, reciprocal_root)
 
   // Bad light never passes for a shade, and it spoils only the tile that it falls on.
   claim every at in 0..mirrors.size {
     shows_light_honestly(
       result.palette[fixed_symbols.size + 2 * at],
       result.palette[fixed_symbols.size + 2 * at + 1],
-      float16.decode(reciprocal_root(mirrors[at].distance)),
+      float.decode(reciprocal_root(float.encode(mirrors[at].distance))),
     )
   } by {
-    shades_are_honest(mirrors[at].reflected, reciprocal_root(mirrors[at].distance))
+    shades_are_honest(
+      float,
+      mirrors[at].reflected,
+      reciprocal_root(float.encode(mirrors[at].distance)),
+    )
   }
 
   var palette = [u8(0); 256]
   palette[..fixed_symbols.size].copy_from(fixed_symbols)
   for at, mirror in mirrors {
-    brightness = mirror.reflected * float16.decode(reciprocal_root(mirror.distance))
+    brightness = mirror.reflected * float.decode(reciprocal_root(float.encode(mirror.distance)))
     palette[fixed_symbols.size + 2 * at] = shade(brightness, tile_shades)
     palette[fixed_symbols.size + 2 * at + 1] = shade(brightness, spot_shades)
   }
@@ -181,7 +187,7 @@ fn Tile.mirror(self) -> Mirror {
   facing = max(center.dot(to_lamp) / distance_squared.sqrt(), 0.0)
   polish = noise(@band, @position).powi(2)  // No two mirrors are quite alike.
   reflected = 0.14 + 0.45 * facing + 0.65 * polish
-  Mirror { distance: float16.encode(distance_squared / unit_distance_squared), reflected }
+  Mirror { distance: distance_squared / unit_distance_squared, reflected }
 }
 
 fn Vector.dot(self, other: Vector) -> F64 { @x * other.x + @y * other.y + @z * other.z }

@@ -36,9 +36,10 @@ test "the winner lights the left ball, and the poorest the right" with scenarios
   with_tool(() => {
     output = run_command("3 --refine").stdout
     expect output.contains("Winner    0x54cd") and output.contains("Poorest   0x4ce0")
-    expect printed_ball(output, 0) == plain.rows(Ball.new(input => trick.apply(0x54cd, input)))
+    expect printed_ball(output, 0)
+      == plain.rows(Ball.new(trick.float, input => trick.apply(0x54cd, input)))
     expect printed_ball(output, ball.width + 1)
-      == plain.rows(Ball.new(input => trick.apply(0x4ce0, input)))
+      == plain.rows(Ball.new(trick.float, input => trick.apply(0x4ce0, input)))
   })
 }
 
@@ -71,8 +72,8 @@ fn plain_lines(trick: Trick, radius: Int) -> List<Text> {
   poorest = finishers.sorted_by(score => (-score.error, score.magic))[0]
   tried = (high - low + 1).with_noun("constant")
   dropped = (high - low + 1 - finishers.size).with_commas()
-  left = plain.rows(Ball.new(input => trick.apply(winner.magic, input)))
-  right = plain.rows(Ball.new(input => trick.apply(poorest.magic, input)))
+  left = plain.rows(Ball.new(trick.float, input => trick.apply(winner.magic, input)))
+  right = plain.rows(Ball.new(trick.float, input => trick.apply(poorest.magic, input)))
   var summary: List<Text> = [
     "Range     0x{low.hex(4)} to 0x{high.hex(4)}, around the estimate 0x{center.hex(4)}",
     "Tried     {tried}: {finishers.size.with_commas()} fully scored, {dropped} dropped",

@@ -58,9 +58,9 @@ pub type Picture { buffer: [u8; picture_height * (line_width + 1)], size: Size }
 pub fn Picture.bytes(self) -> [u8] { @buffer[..@size] }
 
 fn lit_by(trick: Trick, magic: u16) -> Ball {
-  claim result.is_lit_by(input => trick.apply(magic, input))
+  claim result.is_lit_by(trick.float, input => trick.apply(magic, input))
 
-  Ball.new(input => trick.apply(magic, input))
+  Ball.new(trick.float, input => trick.apply(magic, input))
 }
 
 // The first rows of two balls, with a space between them, and none at a line's end.
