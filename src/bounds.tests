@@ -12,7 +12,7 @@ fn expect_bounded(curve: Curve, first: u16, last: u16, bound: F64) {
 
 test "the pieces bound every input, up to one with an infinite error" (seed: u64) {
   (trick, magic) = plain.any_trick_and_magic(seed)
-  scales = Scales.new(trick.root)
+  scales = Scales.new(trick.float, trick.root)
   curve = Curve { trick, scales, magic }
   pieces = curve.pieces()
   var next = first_normal
@@ -34,7 +34,7 @@ test "the pieces bound every input, up to one with an infinite error" (seed: u64
 
 test "two points of a run bound the inputs between them" (seed: u64, input: Normal, count: u8) {
   (trick, magic) = plain.any_trick_and_magic(seed)
-  scales = Scales.new(trick.root)
+  scales = Scales.new(trick.float, trick.root)
   curve = Curve { trick, scales, magic }
   run = curve.run(Int(input) / trick.root)
   last = min(input + count, run.last)
@@ -44,6 +44,6 @@ test "two points of a run bound the inputs between them" (seed: u64, input: Norm
 
 test "there are few pieces, however many runs there are" {
   trick = Trick { root: each(1, 2, 3, 10, 100, 1000) }
-  scales = Scales.new(trick.root)
+  scales = Scales.new(trick.float, trick.root)
   expect Curve { trick, scales, magic: trick.estimate() }.pieces().size <= usual_piece_count
 }

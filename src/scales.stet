@@ -1,23 +1,31 @@
 // A quick x^(1/root), for bounds. It takes two small tables and a cubic, and no call of `pow`.
-import ./float16 { Normal, bias, decode, first_normal, octave }
+import ./float16 { Float }
 import ./trick { Root, accurate_root, is_moderate }
 
-const octave_count = 14
+// bfloat16's normals span the most.
+const max_octave_count = 254
 
 // An octave is cut into slices, so that any significand is within 1/64 of its slice's center.
 const slice_count = 32
-const slice_size = octave / slice_count
-const half_slice = F64(slice_size - 1) / 2.0
+
+fn slice_size(float: Float) -> Int { float.octave() / slice_count }
+
+fn half_slice(float: Float) -> F64 { F64(slice_size(float) - 1) / 2.0 }
 
 data Center { log2: F64, reciprocal: F64 }
 
-const centers = List.filled_by(slice_count, slice => {
-  significand = F64(octave + slice * slice_size) + half_slice
-  Center { log2: (significand / F64(octave)).log2(), reciprocal: 1.0 / significand }
+// Each float's in turn.
+const centers = List.filled_by(Float.all.size * slice_count, at => {
+  (float, slice) = (Float.all[at / slice_count], at % slice_count)
+  significand = F64(float.octave() + slice * slice_size(float)) + half_slice(float)
+  Center { log2: (significand / F64(float.octave())).log2(), reciprocal: 1.0 / significand }
 })
 
+fn center(float: Float, slice: Int) -> Center { centers[Int(float) * slice_count + slice] }
+
 pub type Scales {
-  of_octaves: [F64; octave_count],
+  pub readonly float: Float,
+  of_octaves: [F64; max_octave_count],
   of_centers: [F64; slice_count],
   binomials: [F64; 3],  // the coefficients of d, d^2 and d^3 in (1 + d)^(1/root)
 
@@ -38,32 +46,38 @@ pub fn Scales.enclose(self, accurate: F64, low: F64, high: F64) -> Bool {
 // A premise of the proofs, which can't follow `pow` or `exp2`. test/scales.stet checks it.
 pub spec fn Scales.fit(self, root: Root) -> Bool {
   opaque
-  every low: Normal {
-    every input: Normal {
-      every high: Normal {
-        if low <= input <= high {
-          @enclose(accurate_root(decode(input), root), @at(low), @at(high))
+  every low: u16 {
+    every input: u16 {
+      every high: u16 {
+        if @float.first_normal() <= low <= input <= high <= @float.last_normal() {
+          @enclose(accurate_root(@float.decode(input), root), @at(low), @at(high))
         }
       }
     }
   }
 }
 
-pub fn Scales.new(root: Root) -> Scales {
+pub fn Scales.new(float: Float, root: Root) -> Scales {
   exponent = 1.0 / F64(root)
-  var of_octaves = [0.0; octave_count], of_centers = [0.0; slice_count]
-  for at in 0..octave_count { of_octaves[at] = (F64(at + 1 - bias) * exponent).exp2() }
-  for at in 0..slice_count { of_centers[at] = (centers[at].log2 * exponent).exp2() }
+  var of_octaves = [0.0; max_octave_count], of_centers = [0.0; slice_count]
+  for at in 0..float.normal_count() / float.octave() {
+    of_octaves[at] = (F64(at + 1 - float.bias) * exponent).exp2()
+  }
+
+  for at in 0..slice_count { of_centers[at] = (center(float, at).log2 * exponent).exp2() }
   second = exponent * (exponent - 1.0) / 2.0
   binomials = [exponent, second, second * (exponent - 2.0) / 3.0]
 
   // The series' next term is under (1/64)^4 / (4 * root), and the rest is for rounding.
-  Scales { of_octaves, of_centers, binomials, tolerance: 2e-8 * exponent + 2e-15 }
+  Scales { float, of_octaves, of_centers, binomials, tolerance: 2e-8 * exponent + 2e-15 }
 }
 
-pub inline fn Scales.at(self, input: Normal) -> F64 {
-  slice = Int(input) % octave / slice_size
-  d = (F64(Int(input) % slice_size) - half_slice) * centers[slice].reciprocal
+pub inline fn Scales.at(self, input: u16) -> F64 {
+  require @float.is_normal(input)
+
+  slice = Int(input) % @float.octave() / slice_size(@float)
+  from_center = F64(Int(input) % slice_size(@float)) - half_slice(@float)
+  d = from_center * center(@float, slice).reciprocal
   series = (1.0 + d * @binomials[0]) + d * d * (@binomials[1] + d * @binomials[2])
-  @of_octaves[Int(input - first_normal) / octave] * @of_centers[slice] * series
+  @of_octaves[Int(input) / @float.octave() - 1] * @of_centers[slice] * series
 }

@@ -26,7 +26,7 @@ const largest_bounded_root = 1 << 46
 
 // `accurate_roots` is only filled in for a root above that, where every input has to be measured.
 pub type Scorer { pub readonly trick: Trick, scales: Scales, accurate_roots: List<F64> }
-  claim identical(@scales, Scales.new(@trick.root))
+  claim identical(@scales, Scales.new(@trick.float, @trick.root))
   claim @accurate_roots.size == if @trick.root > largest_bounded_root { normal_count } else { 0 }
   claim every at in 0..@accurate_roots.size {
     identical(@accurate_roots[at], accurate_root(decode(u16(first_normal + at)), @trick.root))
@@ -39,7 +39,7 @@ pub fn Scorer.new(trick: Trick) -> Scorer {
   accurate_roots =
     List.filled_by(count, at => accurate_root(decode(u16(first_normal + at)), trick.root))
 
-  Scorer { trick, scales: Scales.new(trick.root), accurate_roots }
+  Scorer { trick, scales: Scales.new(trick.float, trick.root), accurate_roots }
 }
 
 // What the proofs take as given about the bounds. A root that's scored without them needs nothing.

@@ -66,8 +66,8 @@ pub spec fn true_error(trick: Trick, magic: u16, input: u16) -> F64 {
   relative_error(answer, accurate_root(trick.float.decode(input), trick.root))
 }
 
-// Every root of a positive normal is in this range, and so is its reciprocal.
-pub fn is_moderate(number: F64) -> Bool { 0.007 <= number <= 129.0 }
+// Every root of a positive normal is in this range, whichever the float, and so is its reciprocal.
+pub fn is_moderate(number: F64) -> Bool { 1e-39 <= number <= 1e39 }
 
 pub proof fn error_grows_outward(near: F64, far: F64, accurate: F64) {
   require is_moderate(accurate)

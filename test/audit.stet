@@ -62,7 +62,12 @@ fn Audit.new(trick: Trick) -> Audit {
   accurate_roots =
     List.filled_by(normal_count, at => accurate_root(decode(input_at(at)), trick.root))
 
-  Audit { trick, scales: Scales.new(trick.root), scorer: Scorer.new(trick), accurate_roots }
+  Audit {
+    trick,
+    scales: Scales.new(trick.float, trick.root),
+    scorer: Scorer.new(trick),
+    accurate_roots,
+  }
 }
 
 fn Audit.check_all(self) {
