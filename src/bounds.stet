@@ -11,18 +11,18 @@
 // That's the premise `runs_are_bounded`. The cuts, and the bounds within a run, are proved.
 part lemmas/bounds
 
-import ./float16 { Normal, decode, encode, first_normal, last_normal, octave, significand }
+import ./float16 { beyond_finite }
 import ./scales { Scales }
 import ./trick { Trick, accurate_root, is_moderate, relative_error, true_error, unrounded_step }
 
 // The errors of one constant. The scales have to be for the trick's root.
-pub data Curve { trick: Trick, scales: read Scales, magic: u16 }
+pub data Curve { trick: Trick, scales: read Scales, magic: u16 } where scales.float == trick.float
 
 // An input's scale is about x^(1/root), so an answer with no error times its scale is about 1.
 pub data Run {
   quotient: Int,
-  first: Normal,
-  last: Normal,
+  first: u16,
+  last: u16,
   guess: F64,
   power: F64,  // guess^root, if the trick is refined
   first_scale: F64,
@@ -30,7 +30,7 @@ pub data Run {
   error: F64,  // roughly the larger of the two ends' errors, before their answers are rounded
 }
 
-pub data Point { input: Normal, answer: F64, scale: F64 }
+pub data Point { input: u16, answer: F64, scale: F64 }
 
 pub fn Point.error(self) -> F64 { rough_error(@answer, @scale) }
 
@@ -41,14 +41,14 @@ pub spec fn Curve.error_at(self, input: u16) -> F64 { true_error(@trick, @magic,
 
 // No input from the first to the last has an error above the bound.
 pub spec fn Curve.is_bounded(self, first: u16, last: u16, bound: F64) -> Bool {
-  every input: Normal {
-    if first <= input <= last { @error_at(input) <= bound }
+  every input: u16 {
+    if @trick.float.is_normal(input) and first <= input <= last { @error_at(input) <= bound }
   }
 }
 
 // Some positive normal has this quotient.
 pub spec fn Curve.has_quotient(self, quotient: Int) -> Bool {
-  first_normal / @trick.root <= quotient <= last_normal / @trick.root
+  @trick.float.first_normal() / @trick.root <= quotient <= @trick.float.last_normal() / @trick.root
 }
 
 pub spec fn Curve.has_run(self, run: Run) -> Bool {
@@ -56,7 +56,8 @@ pub spec fn Curve.has_run(self, run: Run) -> Bool {
 }
 
 pub spec fn Curve.has_point(self, point: Point) -> Bool {
-  identical(point.answer, decode(@trick.apply(@magic, point.input)))
+  @trick.float.is_normal(point.input)
+    and identical(point.answer, @trick.float.decode(@trick.apply(@magic, point.input)))
     and identical(point.scale, @scales.at(point.input))
 }
 
@@ -73,15 +74,16 @@ pub spec fn Curve.has_points(self, run: Run, left: Point, right: Point) -> Bool 
 fn Curve.is_whole(self, run: Run) -> Bool { Int(run.last) - run.first + 1 == @trick.root }
 
 fn Curve.is_past_peak(self, run: Run) -> Bool {
-  significand(@trick.guess(@magic, run.last)) < significand(run.last)
+  @trick.float.significand(@trick.guess(@magic, run.last)) < @trick.float.significand(run.last)
 }
 
 // There's no new exponent or peak in these runs, or between them. Only claims and the audit ask.
 pub fn Curve.is_smooth(self, left: Run, right: Run) -> Bool {
-  left.first / octave == right.last / octave
+  left.first / @trick.float.octave() == right.last / @trick.float.octave()
     and @is_whole(left)
     and @is_whole(right)
-    and @trick.guess(@magic, left.last) / octave == @trick.guess(@magic, right.last) / octave
+    and @trick.guess(@magic, left.last) / @trick.float.octave()
+      == @trick.guess(@magic, right.last) / @trick.float.octave()
     and @is_past_peak(left) == @is_past_peak(right)
 }
 
@@ -115,7 +117,7 @@ pub spec fn Curve.has_piece(self, piece: Piece) -> Bool {
 
 // Each run before this one is in a piece.
 pub spec fn Curve.is_covered_below(self, end: Int, pieces: [Piece]) -> Bool {
-  every quotient in Int(first_normal) / @trick.root..end {
+  every quotient in Int(@trick.float.first_normal()) / @trick.root..end {
     any piece in pieces { piece.first <= quotient <= piece.last }
   }
 }
@@ -131,16 +133,18 @@ pub simd fn Curve.pieces(self) -> List<Piece> {
   claim if @scales.fit(@trick.root)
       and result.last() is some(piece)
       and @has_quotient(piece.last + 1) {
-    any input: Normal {
-      input / @trick.root <= piece.last and @error_at(input) == F64.infinity()
+    any input: u16 {
+      @trick.float.is_normal(input)
+        and input / @trick.root <= piece.last
+        and @error_at(input) == F64.infinity()
     }
   }
 
-  var pieces = List<Piece>(), quotient = Int(first_normal) / @trick.root
+  var pieces = List<Piece>(), quotient = Int(@trick.float.first_normal()) / @trick.root
   pieces.reserve(usual_piece_count)
   loop {
     invariant @has_quotient(quotient) and @is_covered_below(quotient, pieces)
-    decreases last_normal - quotient
+    decreases @trick.float.last_normal() - quotient
 
     left = @run(quotient)
     further = @runs_to_next_cut(left)
@@ -153,7 +157,7 @@ pub simd fn Curve.pieces(self) -> List<Piece> {
     }
 
     pieces.push(Piece { first: u16(left.quotient), last: u16(right.quotient), error, bound })
-    if right.last == last_normal or error == F64.infinity() { return pieces }
+    if right.last == @trick.float.last_normal() or error == F64.infinity() { return pieces }
     quotient = right.quotient + 1
   }
 }
@@ -166,13 +170,13 @@ fn Curve.runs_to_next_cut(self, run: Run) -> Int {
     runs_step_evenly(self, run, @run(run.quotient + result), result)
   }
 
-  root = @trick.root
+  (root, octave) = (@trick.root, @trick.float.octave())
   guess = @magic -% u16(run.quotient)
   to_octave_end = (run.quotient * root + 1).round_up(octave) / root - 1 - run.quotient
   to_either_exponent = min(to_octave_end, Int(guess) % octave)
 
   // With each run, the guess's significand falls by 1, and the input's rises by the root.
-  gap = significand(guess) - significand(run.last)
+  gap = @trick.float.significand(guess) - @trick.float.significand(run.last)
   if gap >= 0 and to_either_exponent > 0 {
     min(to_either_exponent, gap / (root + 1))
   } else {
@@ -186,15 +190,16 @@ pub fn Curve.run(self, quotient: Int) -> Run {
   claim result.quotient == quotient
 
   // It has just the inputs with that quotient.
-  claim result.first <= result.last
-  claim every input: Normal {
-    (result.first <= input <= result.last) == (input / @trick.root == quotient)
+  claim @trick.float.first_normal() <= result.first <= result.last <= @trick.float.last_normal()
+  claim every input: u16 {
+    (result.first <= input <= result.last)
+      == (@trick.float.is_normal(input) and input / @trick.root == quotient)
   }
 
   start = quotient * @trick.root
-  first: Normal = u16(max(start, Int(first_normal)))
-  last: Normal = u16(min(start + @trick.root - 1, Int(last_normal)))
-  guess = decode(@magic -% u16(quotient))
+  first = u16(max(start, Int(@trick.float.first_normal())))
+  last = u16(min(start + @trick.root - 1, Int(@trick.float.last_normal())))
+  guess = @trick.float.decode(@magic -% u16(quotient))
   power = if @trick.is_refined { guess.powi(@trick.root) } else { 0.0 }
   first_scale = @scales.at(first)
   last_scale = @scales.at(last)
@@ -206,15 +211,15 @@ pub fn Curve.run(self, quotient: Int) -> Run {
   Run { quotient, first, last, guess, power, first_scale, last_scale, error }
 }
 
-pub fn Curve.answer(self, run: Run, input: Normal) -> F64 {
+pub fn Curve.answer(self, run: Run, input: u16) -> F64 {
   proved require @has_run(run) and run.first <= input <= run.last
-  claim identical(result, decode(@trick.apply(@magic, input)))
+  claim identical(result, @trick.float.decode(@trick.apply(@magic, input)))
 
   unrounded = @unrounded(run.guess, run.power, input)
-  if @trick.is_refined { decode(encode(unrounded)) } else { unrounded }
+  if @trick.is_refined { @trick.float.decode(@trick.float.encode(unrounded)) } else { unrounded }
 }
 
-pub fn Curve.point(self, run: Run, input: Normal) -> Point {
+pub fn Curve.point(self, run: Run, input: u16) -> Point {
   proved require @has_run(run) and run.first <= input <= run.last
   claim result.input == input and @has_point(result)
 
@@ -238,12 +243,12 @@ pub fn Curve.bound_over_runs(self, left: Run, right: Run) -> F64 {
     larger((error - 1.0) * largest_root, smaller(largest_root, 2.0 * left.guess.abs()))
   }
 
-  error + float16.max_rounding(@padded(largest_answer)) * right.last_scale
+  error + @trick.float.max_rounding(@padded(largest_answer)) * right.last_scale
 }
 
 pub fn Curve.bound_at(self, point: Point) -> F64 {
   claim if @scales.fit(@trick.root) and @has_point(point) { @error_at(point.input) <= result } by {
-    accurate = accurate_root(decode(point.input), @trick.root)
+    accurate = accurate_root(@trick.float.decode(point.input), @trick.root)
     padding_is_enough(self, point.answer, accurate, point.scale, point.scale, point.error())
   }
 
@@ -259,15 +264,19 @@ pub fn Curve.bound_over_points(self, left: Point, right: Point) -> F64 {
   @padded(larger(with_left, with_right))
 }
 
-fn Curve.unrounded(self, guess: F64, power: F64, input: Normal) -> F64 {
-  if @trick.is_refined { unrounded_step(guess, power, decode(input), @trick.root) } else { guess }
+fn Curve.unrounded(self, guess: F64, power: F64, input: u16) -> F64 {
+  if @trick.is_refined {
+    unrounded_step(guess, power, @trick.float.decode(input), @trick.root)
+  } else {
+    guess
+  }
 }
 
 // Allows for the scales' error and the rounding of 64-bit floats, with plenty to spare.
 fn Curve.padded(self, rough: F64) -> F64 { rough + (1.0 + rough) * (5.0 * @scales.tolerance) }
 
 fn rough_error(answer: F64, scale: F64) -> F64 {
-  claim if -128.0 <= answer <= 128.0 and is_moderate(scale) { result.is_finite() }
+  claim if answer.abs() <= beyond_finite and is_moderate(scale) { result.is_finite() }
 
   error = (answer * scale - 1.0).abs()
   if error.is_nan() { F64.infinity() } else { error }

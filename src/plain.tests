@@ -1,21 +1,27 @@
 // The slow and obvious versions, which take no bounds and skip nothing on trust.
 import random
 import ./ball { Ball }
-import ./float16 { Float, decode }
+import ./float16 { Float }
 import ./scorer { Score }
 import ./trick { Trick }
 
 fn error_at(trick: Trick, magic: u16, input: u16) -> F64 {
-  accurate = decode(input).pow(-1.0 / F64(trick.root))
-  answer = decode(trick.apply(magic, input))
+  accurate = trick.float.decode(input).pow(-1.0 / F64(trick.root))
+  answer = trick.float.decode(trick.apply(magic, input))
   if answer.is_finite() { (answer - accurate).abs() / accurate } else { F64.infinity() }
+}
+
+table smallest_normal(float: Float) -> F64 {
+  :invented => 1.0 / 128.0
+  :half     => 0.00006103515625
+  :bfloat16 => 1.1754943508222875e-38
 }
 
 pub fn score(trick: Trick, magic: u16) -> Score {
   var worst = -1.0, worst_input: u16 = 0
   for input in u16(0)..=0xffff {
-    x = decode(input)
-    if not (1.0 / 128.0 <= x < 128.0) { continue }
+    x = trick.float.decode(input)
+    if not (smallest_normal(trick.float) <= x < F64.infinity()) { continue }
     error = error_at(trick, magic, input)
     if error > worst { (worst, worst_input) = (error, input) }
   }
@@ -43,7 +49,7 @@ pub fn coarse_to_fine(low: u16, high: u16) -> List<u16> {
 // Returns the scores of the constants that are no worse than any before them, from coarse to fine.
 // It tries each constant by itself, on each input in turn, until one drops it.
 pub fn finishers(trick: Trick, low: u16, high: u16) -> List<Score> {
-  var found = List<Score>(), best = F64.infinity(), suspect = float16.first_normal
+  var found = List<Score>(), best = F64.infinity(), suspect = trick.float.first_normal()
   for magic in coarse_to_fine(low, high) {
     if error_at(trick, magic, suspect) > best { continue }
     if first_input_over(best, trick, magic) is some(input) {
@@ -59,7 +65,7 @@ pub fn finishers(trick: Trick, low: u16, high: u16) -> List<Score> {
 }
 
 fn first_input_over(limit: F64, trick: Trick, magic: u16) -> u16? {
-  for input in float16.first_normal..=float16.last_normal {
+  for input in trick.float.first_normal()..=trick.float.last_normal() {
     if error_at(trick, magic, input) > limit { return input }
   }
 

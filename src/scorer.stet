@@ -4,20 +4,26 @@
 // Bounds only choose the inputs to measure. Every error that's returned is against the accurate
 // root.
 import ./bounds { Curve, Piece, Point, Run }
-import ./float16 { Normal, decode, first_normal, last_normal, normal_count }
+import ./float16 { Float }
 import ./scales { Scales }
 import ./trick { RelativeError, Trick, accurate_root, relative_error, true_error }
 
-pub data Score { magic: u16, error: RelativeError, worst_input: Normal }
+pub data Score { magic: u16, error: RelativeError, worst_input: u16 }
 
-pub type Outcome = scored(Score) | dropped_at(Normal)
+pub type Outcome = scored(Score) | dropped_at(u16)
 
-// The worst input has the score's error, no positive normal has more, and no lower one has as much.
+// The worst input is a positive normal with the score's error. None has more, and no lower one has
+// as much.
 pub spec fn is_true_score(trick: Trick, score: Score) -> Bool {
-  true_error(trick, score.magic, score.worst_input) == score.error
-    and every input: Normal { true_error(trick, score.magic, input) <= score.error }
-    and every input: Normal {
-      if input < score.worst_input { true_error(trick, score.magic, input) < score.error }
+  trick.float.is_normal(score.worst_input)
+    and true_error(trick, score.magic, score.worst_input) == score.error
+    and every input: u16 {
+      if trick.float.is_normal(input) { true_error(trick, score.magic, input) <= score.error }
+    }
+    and every input: u16 {
+      if trick.float.is_normal(input) and input < score.worst_input {
+        true_error(trick, score.magic, input) < score.error
+      }
     }
 }
 
@@ -27,19 +33,26 @@ const largest_bounded_root = 1 << 46
 // `accurate_roots` is only filled in for a root above that, where every input has to be measured.
 pub type Scorer { pub readonly trick: Trick, scales: Scales, accurate_roots: List<F64> }
   claim identical(@scales, Scales.new(@trick.float, @trick.root))
-  claim @accurate_roots.size == if @trick.root > largest_bounded_root { normal_count } else { 0 }
+  claim @accurate_roots.size
+    == if @trick.root > largest_bounded_root { @trick.float.normal_count() } else { 0 }
   claim every at in 0..@accurate_roots.size {
-    identical(@accurate_roots[at], accurate_root(decode(u16(first_normal + at)), @trick.root))
+    identical(@accurate_roots[at], accurate_root_at(@trick, at))
   }
 
 pub fn Scorer.new(trick: Trick) -> Scorer {
   claim result.trick == trick
 
-  count = if trick.root > largest_bounded_root { normal_count } else { 0 }
-  accurate_roots =
-    List.filled_by(count, at => accurate_root(decode(u16(first_normal + at)), trick.root))
+  count = if trick.root > largest_bounded_root { trick.float.normal_count() } else { 0 }
+  accurate_roots = List.filled_by(count, at => accurate_root_at(trick, at))
 
   Scorer { trick, scales: Scales.new(trick.float, trick.root), accurate_roots }
+}
+
+// The positive normals are counted from 0.
+fn accurate_root_at(trick: Trick, at: Int) -> F64 {
+  require 0 <= at < trick.float.normal_count()
+
+  accurate_root(trick.float.decode(u16(trick.float.first_normal() + at)), trick.root)
 }
 
 // What the proofs take as given about the bounds. A root that's scored without them needs nothing.
@@ -55,8 +68,9 @@ pub spec fn Scorer.premises_hold(self) -> Bool {
 pub fn Scorer.score(self, magic: u16, limit: RelativeError) -> Outcome {
   claim if result is :scored(score) { score.magic == magic and score.error <= limit }
   claim match result {
-    :scored(score) => true_error(@trick, magic, score.worst_input) >= score.error
-    :dropped_at(input) => true_error(@trick, magic, input) > limit
+    :scored(score) => @trick.float.is_normal(score.worst_input)
+      and true_error(@trick, magic, score.worst_input) >= score.error
+    :dropped_at(input) => @trick.float.is_normal(input) and true_error(@trick, magic, input) > limit
   }
 
   claim if @premises_hold() and result is :scored(score) { is_true_score(@trick, score) }
@@ -65,15 +79,15 @@ pub fn Scorer.score(self, magic: u16, limit: RelativeError) -> Outcome {
   claim never panics except ["deep recursion"]
 
   curve = Curve { trick: @trick, scales: @scales, magic }
-  var trial = Trial { curve, limit, worst_error: 0.0, worst_input: last_normal }
+  var trial = Trial { curve, limit, worst_error: 0.0, worst_input: @trick.float.last_normal() }
   if @accurate_roots.is_empty() { trial.try_pieces() } else { trial.try_each(@accurate_roots) }
   if trial.worst_error > limit { return :dropped_at(trial.worst_input) }
   :scored(Score { magic, error: trial.worst_error, worst_input: trial.worst_input })
 }
 
 // One constant's scoring, partway through.
-type Trial { curve: Curve, limit: RelativeError, worst_error: RelativeError, worst_input: Normal }
-  claim @worst_error <= @curve.error_at(@worst_input)
+type Trial { curve: Curve, limit: RelativeError, worst_error: RelativeError, worst_input: u16 }
+  claim @curve.trick.float.is_normal(@worst_input) and @worst_error <= @curve.error_at(@worst_input)
   claim every method {
     identical(@curve, old @curve) and identical(@limit, old @limit)
   }
@@ -81,6 +95,8 @@ type Trial { curve: Curve, limit: RelativeError, worst_error: RelativeError, wor
     @worst_error > old @worst_error
       or (@worst_error == old @worst_error and @worst_input <= old @worst_input)
   }
+
+fn Trial.float(self) -> Float { @curve.trick.float }
 
 fn Trial.is_dropped(self) -> Bool { @worst_error > @limit }
 
@@ -91,8 +107,10 @@ fn Trial.would_replace(self, error: F64, input: u16) -> Bool {
 
 // No input from the first to the last would take the worst one's place.
 spec fn Trial.is_settled(self, first: Int, last: Int) -> Bool {
-  every input: Normal {
-    if first <= input <= last { not @would_replace(@curve.error_at(input), input) }
+  every input: u16 {
+    if @float().is_normal(input) and first <= input <= last {
+      not @would_replace(@curve.error_at(input), input)
+    }
   }
 }
 
@@ -102,34 +120,35 @@ spec fn Trial.covers(self, first: Int, last: Int) -> Bool {
 }
 
 spec fn Trial.covers_piece(self, piece: Piece) -> Bool {
-  not @curve.premises_hold() or every input: Normal {
-    if piece.first <= input / @curve.trick.root <= piece.last {
+  not @curve.premises_hold() or every input: u16 {
+    if @float().is_normal(input) and piece.first <= input / @curve.trick.root <= piece.last {
       not @would_replace(@curve.error_at(input), input)
     }
   }
 }
 
 fn Trial.try_each(edit self, accurate_roots: [F64]) {
-  proved require @curve.trick.root > last_normal  // So all the inputs are in one run.
-  proved require accurate_roots.size == normal_count
-  proved require every at in 0..normal_count {
-    identical(accurate_roots[at], accurate_root(decode(u16(first_normal + at)), @curve.trick.root))
+  // So all the inputs are in one run.
+  proved require @curve.trick.root > @float().last_normal()
+  proved require accurate_roots.size == @float().normal_count()
+  proved require every at in 0..@float().normal_count() {
+    identical(accurate_roots[at], accurate_root_at(@curve.trick, at))
   }
 
-  claim @is_settled(first_normal, last_normal)
+  claim @is_settled(@float().first_normal(), @float().last_normal())
 
   run = @curve.run(0)
   for at, accurate in accurate_roots {
-    invariant @is_settled(first_normal, first_normal + at - 1)
+    invariant @is_settled(@float().first_normal(), @float().first_normal() + at - 1)
 
-    input: Normal = u16(first_normal + at)
+    input = u16(@float().first_normal() + at)
     @record(input, relative_error(@curve.answer(run, input), accurate))
     if @is_dropped() { return }
   }
 }
 
 fn Trial.try_pieces(edit self) {
-  claim @covers(first_normal, last_normal)
+  claim @covers(@float().first_normal(), @float().last_normal())
 
   pieces = @curve.pieces()
 
@@ -150,8 +169,8 @@ fn Trial.try_pieces(edit self) {
 
   // The pieces settle every input up to here. Any after that come after an infinite error.
   spec end = pieces[pieces.size - 1].last
-  prove every input: Normal {
-    if @curve.premises_hold() and input / @curve.trick.root <= end {
+  prove every input: u16 {
+    if @curve.premises_hold() and @float().is_normal(input) and input / @curve.trick.root <= end {
       not @would_replace(@curve.error_at(input), input)
     }
   } by {
@@ -159,8 +178,10 @@ fn Trial.try_pieces(edit self) {
     prove any piece in pieces { piece.first <= input / @curve.trick.root <= piece.last }
   }
 
-  prove every input: Normal {
-    (input / @curve.trick.root <= end) == (input <= @curve.run(end).last)
+  prove every input: u16 {
+    if @float().is_normal(input) {
+      (input / @curve.trick.root <= end) == (input <= @curve.run(end).last)
+    }
   }
 }
 
@@ -257,12 +278,12 @@ fn Trial.try_point(edit self, point: Point) {
   claim @covers(point.input, point.input)
 
   if not @would_replace(@curve.bound_at(point), point.input) { return }
-  accurate = accurate_root(decode(point.input), @curve.trick.root)
+  accurate = accurate_root(@float().decode(point.input), @curve.trick.root)
   @record(point.input, relative_error(point.answer, accurate))
 }
 
-fn Trial.record(edit self, input: Normal, error: RelativeError) {
-  proved require error == @curve.error_at(input)
+fn Trial.record(edit self, input: u16, error: RelativeError) {
+  proved require @float().is_normal(input) and error == @curve.error_at(input)
 
   if @would_replace(error, input) { (@worst_error, @worst_input) = (error, input) }
 }

@@ -9,8 +9,10 @@ pub proof fn runs_bound_their_span(curve: Curve, left: Run, right: Run) {
 
 pub proof fn piece_is_bounded(curve: Curve, piece: Piece) {
   require curve.has_piece(piece)
-  claim every input: Normal {
-    if curve.runs_are_bounded() and piece.first <= input / curve.trick.root <= piece.last {
+  claim every input: u16 {
+    if curve.runs_are_bounded()
+        and curve.trick.float.is_normal(input)
+        and piece.first <= input / curve.trick.root <= piece.last {
       curve.error_at(input) <= piece.bound
     }
   }
@@ -28,8 +30,12 @@ pub proof fn halves_are_uncut(curve: Curve, left: Run, middle: Run, right: Run) 
   right_guess = curve.trick.guess(curve.magic, right.last)
   prove left.first <= left.last < middle.first <= middle.last < right.first <= right.last
   prove right_guess < middle_guess < left_guess
-  prove significand(left.last) < significand(middle.last) < significand(right.last)
-  prove significand(right_guess) < significand(middle_guess) < significand(left_guess)
+  prove curve.trick.float.significand(left.last)
+    < curve.trick.float.significand(middle.last)
+    < curve.trick.float.significand(right.last)
+  prove curve.trick.float.significand(right_guess)
+    < curve.trick.float.significand(middle_guess)
+    < curve.trick.float.significand(left_guess)
 }
 
 pub proof fn points_bound_their_span(curve: Curve, run: Run, left: Point, right: Point) {
@@ -39,12 +45,12 @@ pub proof fn points_bound_their_span(curve: Curve, run: Run, left: Point, right:
   }
 
   if curve.scales.fit(curve.trick.root) {
-    prove every input: Normal {
+    prove every input: u16 {
       if left.input <= input <= right.input {
         curve.error_at(input) <= curve.bound_over_points(left, right)
       }
     } by {
-      accurate = accurate_root(decode(input), curve.trick.root)
+      accurate = accurate_root(curve.trick.float.decode(input), curve.trick.root)
       answers_move_one_way(curve, run, left.input, input, right.input)
       points_bound_an_answer(curve, left, right, curve.answer(run, input), accurate)
     }
@@ -56,7 +62,7 @@ spec fn is_between(number: F64, a: F64, b: F64) -> Bool {
   a <= number <= b or b <= number <= a or not a.is_finite() or not b.is_finite()
 }
 
-proof fn answers_move_one_way(curve: Curve, run: Run, low: Normal, input: Normal, high: Normal) {
+proof fn answers_move_one_way(curve: Curve, run: Run, low: u16, input: u16, high: u16) {
   require curve.has_run(run), run.first <= low <= input <= high <= run.last
   claim is_between(curve.answer(run, input), curve.answer(run, low), curve.answer(run, high))
 
@@ -64,34 +70,38 @@ proof fn answers_move_one_way(curve: Curve, run: Run, low: Normal, input: Normal
   first = curve.unrounded(run.guess, run.power, low)
   middle = curve.unrounded(run.guess, run.power, input)
   last = curve.unrounded(run.guess, run.power, high)
-  prove identical(curve.answer(run, low), decode(encode(first)))
-  prove identical(curve.answer(run, input), decode(encode(middle)))
-  prove identical(curve.answer(run, high), decode(encode(last)))
-  prove first.is_finite() or not decode(encode(first)).is_finite()
-  prove last.is_finite() or not decode(encode(last)).is_finite()
+  prove identical(curve.answer(run, low), curve.trick.float.decode(curve.trick.float.encode(first)))
+  prove identical(
+    curve.answer(run, input),
+    curve.trick.float.decode(curve.trick.float.encode(middle)),
+  )
+  prove identical(curve.answer(run, high), curve.trick.float.decode(curve.trick.float.encode(last)))
+  prove first.is_finite()
+    or not curve.trick.float.decode(curve.trick.float.encode(first)).is_finite()
+  prove last.is_finite() or not curve.trick.float.decode(curve.trick.float.encode(last)).is_finite()
 
   // Decoding, the step and rounding each keep the inputs' order, or reverse it.
-  float16.decoding_keeps_order(:invented, low, input)
-  float16.decoding_keeps_order(:invented, input, high)  // The other half of the span.
+  float16.decoding_keeps_order(curve.trick.float, low, input)
+  float16.decoding_keeps_order(curve.trick.float, input, high)  // The other half of the span.
   steps_move_one_way(
     run.guess,
     run.power,
-    decode(low),
-    decode(input),
-    decode(high),
+    curve.trick.float.decode(low),
+    curve.trick.float.decode(input),
+    curve.trick.float.decode(high),
     curve.trick.root,
   )
   if first <= middle <= last {
-    float16.rounding_keeps_order(:invented, first, middle)
-    float16.rounding_keeps_order(:invented, middle, last)
+    float16.rounding_keeps_order(curve.trick.float, first, middle)
+    float16.rounding_keeps_order(curve.trick.float, middle, last)
   } else if last <= middle <= first {
-    float16.rounding_keeps_order(:invented, last, middle)
-    float16.rounding_keeps_order(:invented, middle, first)
+    float16.rounding_keeps_order(curve.trick.float, last, middle)
+    float16.rounding_keeps_order(curve.trick.float, middle, first)
   }
 }
 
 proof fn steps_move_one_way(y: F64, power: F64, low: F64, x: F64, high: F64, root: trick.Root) {
-  require 0.0 < low <= x <= high <= 128.0
+  require 0.0 < low <= x <= high <= beyond_finite
   claim is_between(
     unrounded_step(y, power, x, root),
     unrounded_step(y, power, low, root),
@@ -171,7 +181,7 @@ proof fn infinite_error_is_real(curve: Curve, run: Run) {
   infinite_rough_error_is_real(curve, run, run.last)
 }
 
-proof fn infinite_rough_error_is_real(curve: Curve, run: Run, input: Normal) {
+proof fn infinite_rough_error_is_real(curve: Curve, run: Run, input: u16) {
   require curve.has_run(run), run.first <= input <= run.last, curve.scales.fit(curve.trick.root)
 
   spec unrounded = curve.unrounded(run.guess, run.power, input)
@@ -180,7 +190,7 @@ proof fn infinite_rough_error_is_real(curve: Curve, run: Run, input: Normal) {
     curve.error_at(input) == F64.infinity()
   }
 
-  if curve.answer(run, input).is_finite() { prove -128.0 <= unrounded <= 128.0 }
+  if curve.answer(run, input).is_finite() { prove unrounded.abs() <= beyond_finite }
 }
 
 // What some steps from one run to the next do to the input and the guess, within their exponents.
@@ -190,14 +200,17 @@ proof fn runs_step_evenly(curve: Curve, left: Run, right: Run, steps: Int) {
   spec right_guess = curve.trick.guess(curve.magic, right.last)
 
   require curve.has_run(left), curve.has_run(right), right.quotient == left.quotient + steps
-  require 0 < steps <= left_guess % octave
-  require right.quotient < (left.quotient * root + 1).round_up(octave) / root
+  require 0 < steps <= left_guess % curve.trick.float.octave()
+  require right.quotient < (left.quotient * root + 1).round_up(curve.trick.float.octave()) / root
 
-  claim left.first / octave == right.last / octave and left_guess / octave == right_guess / octave
-  claim significand(right.last) == significand(left.last) + steps * root
-  claim significand(right_guess) == significand(left_guess) - steps
+  claim left.first / curve.trick.float.octave() == right.last / curve.trick.float.octave()
+    and left_guess / curve.trick.float.octave() == right_guess / curve.trick.float.octave()
+  claim curve.trick.float.significand(right.last)
+    == curve.trick.float.significand(left.last) + steps * root
+  claim curve.trick.float.significand(right_guess)
+    == curve.trick.float.significand(left_guess) - steps
 
   start = left.quotient * root
-  end = (start + 1).round_up(octave)
+  end = (start + 1).round_up(curve.trick.float.octave())
   prove start + steps * root + root <= end
 }
