@@ -95,7 +95,7 @@ fn plain_lines(trick: Trick, radius: Int) -> List<Text> {
 test "the counts, scores and balls are the plain search's, for any root" (seed: u64)
     with scenarios {
   set_time_limit(120s)
-  (trick, magic) = plain.any_trick_and_magic(seed)
+  (trick, magic) = plain.any_trick_and_magic(seed, :invented)
   radius = [0, 1, 30, 700, 2048][magic % 5]
   refine = if trick.is_refined { "--refine" } else { "" }
   with_tool(() => {

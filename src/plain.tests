@@ -82,7 +82,7 @@ pub fn rows(lit: Ball) -> List<Text> {
 
 // Generated roots are mostly tiny or huge, and generated constants mostly wild. This picks a root
 // of any number of bits, and more often than not a constant that's close to its estimate.
-pub fn any_trick_and_magic(seed: u64, float: Float = :invented) -> (Trick, u16) {
+pub fn any_trick_and_magic(seed: u64, float: Float) -> (Trick, u16) {
   var rng = random.new(seed)
   bits = 1 + rng.below(if rng.below(4) == 0 { 62 } else { 13 })
   trick = Trick { root: 1 + rng.below(1 << bits), is_refined: rng.below(2) == 0, float }

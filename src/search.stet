@@ -1,5 +1,4 @@
 // The search for the constant with the least worst-case error.
-import ./float16 { Normal }
 import ./scorer { Score, Scorer, is_true_score }
 import ./survivors { Side, Survivors, Suspect }
 import ./trick { Trick, true_error }
@@ -26,9 +25,10 @@ pub fn Range.size(self) -> Int { Int(@high - @low) + 1 }
 // Some input shows that the rival is worse than the winner, or else no better and no lower.
 spec fn cannot_beat(trick: Trick, rival: u16, winner: Score) -> Bool {
   opaque
-  any input: Normal {
-    true_error(trick, rival, input) > winner.error
-      or (true_error(trick, rival, input) == winner.error and rival >= winner.magic)
+  any input: u16 {
+    error = true_error(trick, rival, input)
+    trick.float.is_normal(input)
+      and (error > winner.error or (error == winner.error and rival >= winner.magic))
   }
 }
 
@@ -88,8 +88,10 @@ pub fn search(scorer: Scorer, range: Range) -> Findings {
 
   // Nobody is told of a finite error by a winner that gives NaN or infinity for some input.
   claim if scorer.premises_hold() and result.winner.error.is_finite() {
-    every input: Normal {
-      float16.decode(scorer.trick.apply(result.winner.magic, input)).is_finite()
+    every input: u16 {
+      if scorer.trick.float.is_normal(input) {
+        scorer.trick.float.decode(scorer.trick.apply(result.winner.magic, input)).is_finite()
+      }
     }
   }
 
@@ -150,10 +152,13 @@ spec fn Contest.has_true_scores(self, scorer: Scorer) -> Bool {
   not scorer.premises_hold() or every score in @finishers { is_true_score(scorer.trick, score) }
 }
 
-// No constant has been dropped without cause, and the suspects' roots are the accurate ones.
+// No constant has been dropped without cause, and the suspects are inputs with their accurate
+// roots.
 spec fn Contest.is_fair(self, trick: Trick) -> Bool {
   opaque
   @survivors.is_fair(trick, @winner.error)
+    and trick.float.is_normal(@for_too_small.input)
+    and trick.float.is_normal(@for_too_large.input)
     and identical(@for_too_small, Suspect.new(trick, @for_too_small.input))
     and identical(@for_too_large, Suspect.new(trick, @for_too_large.input))
 }
@@ -258,7 +263,7 @@ fn Contest.enter(edit self, scorer: Scorer, magic: u16) {
 }
 
 // Makes the input the suspect for the side that the constant misses it on, and returns that side.
-fn Contest.suspect(edit self, trick: Trick, magic: u16, input: Normal) -> Side {
+fn Contest.suspect(edit self, trick: Trick, magic: u16, input: u16) -> Side {
   suspect = Suspect.new(trick, input)
   side = suspect.miss(trick, magic).side
   if side is :too_large { @for_too_large = suspect } else { @for_too_small = suspect }

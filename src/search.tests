@@ -1,3 +1,4 @@
+import ./float16 { Float }
 import ./plain
 import ./trick { Trick }
 
@@ -12,7 +13,8 @@ fn expect_plain_findings(trick: Trick, range: Range) {
 }
 
 test "around the estimate, it finds what trying everything finds" {
-  trick = Trick { root: each(1, 2, 3, 10), is_refined: each(false, true) }
+  set_time_limit(120s)
+  trick = Trick { root: each(1, 2, 3, 10), is_refined: each(false, true), float: each(Float.all) }
   expect_plain_findings(trick, Range.around(trick.estimate(), 30))
 }
 
@@ -38,13 +40,14 @@ fn expect_plain_finishers(trick: Trick, range: Range) {
 }
 
 test "it fully scores the same constants as a search that tries each by itself" {
-  trick = Trick { root: each(2, 7, 100), is_refined: each(false, true) }
+  set_time_limit(120s)
+  trick = Trick { root: each(2, 7, 100), is_refined: each(false, true), float: each(Float.all) }
   expect_plain_finishers(trick, Range.around(trick.estimate(), each(2048, 65_535)))
 }
 
 test "it fully scores those same constants for any root and range" (seed: u64, radius: u8) {
   set_time_limit(120s)
-  (trick, center) = plain.any_trick_and_magic(seed)
+  (trick, center) = plain.any_trick_and_magic(seed, each(Float.all))
   expect_plain_finishers(trick, Range.around(center, radius / 8))
 }
 
@@ -53,6 +56,13 @@ test "a constant whose guesses are all negative can win, if the step flips them"
   range = Range { low: 0xe000, high: 0xefff }
   expect search(Scorer.new(trick), range).winner.error < 0.5
   expect_plain_finishers(trick, range)
+}
+
+test "in half and bfloat16, a reciprocal's winner is the first constant that doesn't wrap" {
+  trick = Trick { root: 1, float: each(Float.half, Float.bfloat16) }
+  winner = search(Scorer.new(trick), Range { low: 0, high: 0xffff }).winner
+  expect winner == plain.score(trick, trick.float.last_normal()) and winner.error >= 1.0
+  expect_plain_findings(trick, Range.around(winner.magic, 20))
 }
 
 expect plain.coarse_to_fine(10, 18) == [10, 18, 14, 12, 16, 11, 13, 15, 17]

@@ -4,17 +4,17 @@
 // every constant with a smaller guess too, and likewise for too large a one.
 part lemmas/survivors
 
-import ./float16 { Normal, decode, first_normal, last_normal, sign_bit }
+import ./float16 { sign_bit }
 import ./trick {
   RelativeError, Trick, accurate_root, error_grows_outward, is_moderate, relative_error, true_error,
   zero_is_wholly_wrong,
 }
 
 // An input that's likely to drop the next constant, with its accurate root.
-pub data Suspect { input: Normal, accurate: F64 }
+pub data Suspect { input: u16, accurate: F64 }
 
-pub fn Suspect.new(trick: Trick, input: Normal) -> Suspect {
-  Suspect { input, accurate: accurate_root(decode(input), trick.root) }
+pub fn Suspect.new(trick: Trick, input: u16) -> Suspect {
+  Suspect { input, accurate: accurate_root(trick.float.decode(input), trick.root) }
 }
 
 // If a guess is too small, any with its sign and a smaller magnitude has at least its error, or
@@ -33,8 +33,8 @@ pub spec fn Side.has(self, bits: u16, from: u16) -> Bool {
 pub data Miss { error: RelativeError, side: Side }
 
 pub fn Suspect.miss(self, trick: Trick, magic: u16) -> Miss {
-  guess = decode(trick.guess(magic, @input))
-  answer = decode(trick.apply(magic, @input))
+  guess = trick.float.decode(trick.guess(magic, @input))
+  answer = trick.float.decode(trick.apply(magic, @input))
 
   // The step turns a large guess into a small answer, whichever its sign. A positive guess's answer
   // can only be above the root by rounding, which says nothing about other guesses.
@@ -55,7 +55,7 @@ pub fn Suspect.miss(self, trick: Trick, magic: u16) -> Miss {
   Miss { error: relative_error(answer, @accurate), side }
 }
 
-pub spec fn side_of(trick: Trick, magic: u16, input: Normal) -> Side {
+pub spec fn side_of(trick: Trick, magic: u16, input: u16) -> Side {
   Suspect.new(trick, input).miss(trick, magic).side
 }
 
@@ -67,13 +67,14 @@ pub fn can_flip(trick: Trick) -> Bool { trick.is_refined and trick.root % 2 == 0
 spec fn step_keeps_sides(trick: Trick) -> Bool {
   opaque
   every magic: u16 {
-    every input: Normal {
+    every input: u16 {
       (guess, error) = (trick.guess(magic, input), true_error(trick, magic, input))
-      (guess < sign_bit or can_flip(trick) or error >= 1.0) and every other: u16 {
-        if side_of(trick, magic, input).has(trick.guess(other, input), guess) {
-          true_error(trick, other, input) >= error or true_error(trick, other, input) >= 1.0
-        }
-      }
+      not trick.float.is_normal(input)
+        or ((guess < sign_bit or can_flip(trick) or error >= 1.0) and every other: u16 {
+          if side_of(trick, magic, input).has(trick.guess(other, input), guess) {
+            true_error(trick, other, input) >= error or true_error(trick, other, input) >= 1.0
+          }
+        })
     }
   }
 }
@@ -81,20 +82,26 @@ spec fn step_keeps_sides(trick: Trick) -> Bool {
 // The first half is a part of `Scales.fit`.
 pub spec fn premises_hold(trick: Trick) -> Bool {
   opaque
-  (every input: Normal { is_moderate(accurate_root(decode(input), trick.root)) })
-    and (not trick.is_refined or step_keeps_sides(trick))
+  (every input: u16 {
+    if trick.float.is_normal(input) {
+      is_moderate(accurate_root(trick.float.decode(input), trick.root))
+    }
+  }) and (not trick.is_refined or step_keeps_sides(trick))
 }
 
 // Some input's error is above the best, or else is 100% or more.
 pub spec fn is_ruled_out(trick: Trick, magic: u16, best: F64) -> Bool {
-  any input: Normal {
-    true_error(trick, magic, input) > best or true_error(trick, magic, input) >= 1.0
+  any input: u16 {
+    trick.float.is_normal(input)
+      and (true_error(trick, magic, input) > best or true_error(trick, magic, input) >= 1.0)
   }
 }
 
 // No input's guess is infinite or NaN, so they all have the constant's own sign.
 pub spec fn has_finite_guesses(trick: Trick, magic: u16) -> Bool {
-  last_normal / trick.root <= (magic & ~sign_bit) <= last_normal + first_normal / trick.root
+  trick.float.last_normal() / trick.root
+    <= (magic & ~sign_bit)
+    <= trick.float.last_normal() + trick.float.first_normal() / trick.root
 }
 
 // Both ends are included, and it's empty once they cross.
@@ -131,8 +138,8 @@ pub fn Survivors.new(trick: Trick) -> Survivors {
     }
   }
 
-  low = Int(last_normal) / trick.root
-  high = Int(last_normal) + Int(first_normal) / trick.root
+  low = Int(trick.float.last_normal()) / trick.root
+  high = Int(trick.float.last_normal()) + Int(trick.float.first_normal()) / trick.root
   negative = Window { low: low + sign_bit, high: if can_flip(trick) { high + sign_bit } else { 0 } }
   Survivors { positive: Window { low, high }, negative }
 }

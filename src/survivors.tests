@@ -1,7 +1,10 @@
+import ./float16 { Float }
 import ./plain
 
-test "a miss's side holds for every guess with the same sign" (seed: u64, input: Normal) {
-  (trick, magic) = plain.any_trick_and_magic(seed)
+test "a miss's side holds for every guess with the same sign" (seed: u64, position: u16) {
+  set_time_limit(120s)
+  (trick, magic) = plain.any_trick_and_magic(seed, each(Float.all))
+  input = plain.normal_at(trick.float, position)
   suspect = Suspect.new(trick, input)
   miss = suspect.miss(trick, magic)
   guess = trick.guess(magic, input)
@@ -17,7 +20,8 @@ test "a miss's side holds for every guess with the same sign" (seed: u64, input:
 }
 
 test "a constant outside both windows has an error of 100% or more" (seed: u64) {
-  (trick, wild) = plain.any_trick_and_magic(seed)
+  set_time_limit(120s)
+  (trick, wild) = plain.any_trick_and_magic(seed, each(Float.all))
   survivors = Survivors.new(trick)
   for window in [survivors.positive, survivors.negative] {
     for magic in [wild, u16.wrap(window.low - 1), u16.wrap(window.high + 1)] {

@@ -1,7 +1,7 @@
 part of survivors
 
-pub proof fn miss_rules_out_its_side(trick: Trick, magic: u16, input: Normal, best: F64) {
-  require true_error(trick, magic, input) > best
+pub proof fn miss_rules_out_its_side(trick: Trick, magic: u16, input: u16, best: F64) {
+  require trick.float.is_normal(input), true_error(trick, magic, input) > best
 
   spec side = side_of(trick, magic, input)
   claim every other: u16 {
@@ -16,8 +16,8 @@ pub proof fn miss_rules_out_its_side(trick: Trick, magic: u16, input: Normal, be
   }
 }
 
-proof fn sides_hold(trick: Trick, magic: u16, other: u16, input: Normal) {
-  require premises_hold(trick)
+proof fn sides_hold(trick: Trick, magic: u16, other: u16, input: u16) {
+  require premises_hold(trick), trick.float.is_normal(input)
   require side_of(trick, magic, input).has(trick.guess(other, input), trick.guess(magic, input))
   claim true_error(trick, other, input) >= true_error(trick, magic, input)
     or true_error(trick, other, input) >= 1.0
@@ -25,30 +25,35 @@ proof fn sides_hold(trick: Trick, magic: u16, other: u16, input: Normal) {
   (near, far) = (trick.guess(magic, input), trick.guess(other, input))
   if trick.is_refined {
     unfold step_keeps_sides(trick)  // This case is the premise.
-  } else if far > last_normal {
+  } else if far > trick.float.last_normal() {
     wild_guess_is_wholly_wrong(trick, other, input)
   } else {
-    float16.decoding_keeps_order(:invented, min(near, far), max(near, far))
-    error_grows_outward(decode(near), decode(far), accurate_root(decode(input), trick.root))
+    float16.decoding_keeps_order(trick.float, min(near, far), max(near, far))
+    error_grows_outward(
+      trick.float.decode(near),
+      trick.float.decode(far),
+      accurate_root(trick.float.decode(input), trick.root),
+    )
   }
 }
 
-proof fn wild_guess_is_wholly_wrong(trick: Trick, magic: u16, input: Normal) {
+proof fn wild_guess_is_wholly_wrong(trick: Trick, magic: u16, input: u16) {
   spec guess = trick.guess(magic, input)
 
-  require premises_hold(trick)
-  require (guess & ~sign_bit) > last_normal or (guess >= sign_bit and not can_flip(trick))
+  require premises_hold(trick), trick.float.is_normal(input)
+  require (guess & ~sign_bit) > trick.float.last_normal()
+    or (guess >= sign_bit and not can_flip(trick))
 
   claim true_error(trick, magic, input) >= 1.0
 
-  accurate = accurate_root(decode(input), trick.root)
-  if not decode(guess).is_finite() {
-    prove not decode(trick.apply(magic, input)).is_finite()
+  accurate = accurate_root(trick.float.decode(input), trick.root)
+  if not trick.float.decode(guess).is_finite() {
+    prove not trick.float.decode(trick.apply(magic, input)).is_finite()
   } else if trick.is_refined {
     unfold step_keeps_sides(trick)  // This case is the premise.
   } else {
     zero_is_wholly_wrong(0.0, accurate)
-    error_grows_outward(0.0, decode(guess), accurate)
+    error_grows_outward(0.0, trick.float.decode(guess), accurate)
   }
 }
 
@@ -58,11 +63,11 @@ proof fn outsider_is_ruled_out(trick: Trick, magic: u16) {
   claim is_ruled_out(trick, magic, F64.infinity())
 
   unsigned = Int(magic & ~sign_bit)
-  if first_normal / trick.root <= unsigned < last_normal / trick.root {
+  if trick.float.first_normal() / trick.root <= unsigned < trick.float.last_normal() / trick.root {
     // This input's guess has just wrapped around, to a NaN.
     input = (unsigned + 1) * trick.root
     wild_guess_is_wholly_wrong(trick, magic, u16(input))
   } else {
-    wild_guess_is_wholly_wrong(trick, magic, first_normal)
+    wild_guess_is_wholly_wrong(trick, magic, trick.float.first_normal())
   }
 }
