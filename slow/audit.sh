@@ -3,7 +3,17 @@
 set -e
 
 stet build test/audit.stet -o tmp/audit
-for root in $(seq 12) 100 1000 2047 2048 2049 30719 30720 100000; do
-  tmp/audit "$root"
-  echo "root $root passed"
-done
+
+# Takes a float, and the roots at which its runs first fill an octave and first hold every input.
+audit() {
+  float=$1
+  shift
+  for root in $(seq 12) 100 1000 "$@" 100000; do
+    tmp/audit "$float" "$root"
+    echo "$float passed for a root of $root"
+  done
+}
+
+audit invented 2047 2048 2049 30719 30720
+audit half 1023 1024 1025 31743 31744
+audit bfloat16 127 128 129 32639 32640

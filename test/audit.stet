@@ -1,10 +1,11 @@
-// Tries every constant on every input, for each root on the command line. That takes two billion
-// answers for each trick, so it's a program, which is optimized, and not a test. With no roots, it
-// does that for the default trick, and tries a sample of the constants for many others.
+// Tries every constant on every input, for the float and each of the roots on the command line.
+// That takes two billion answers for each trick, so it's a program, which is optimized, and not a
+// test. With no arguments, it does that for the default trick, and tries a sample of the constants
+// for many others, in every float.
 import error
 import parallel
 import /src/bounds { Curve, Run }
-import /src/float16 { Normal, decode, first_normal, last_normal, normal_count, sign_bit }
+import /src/float16 { Float, sign_bit }
 import /src/scales { Scales }
 import /src/scorer { Score, Scorer }
 import /src/search { Range, search }
@@ -17,50 +18,44 @@ const constant_count = 65_536
 const sample_stride = 251
 
 // These include the roots at which a run first fills an octave, and first holds every input.
-const sampled_roots: List<Root> = [
-  1,
-  2,
-  3,
-  4,
-  5,
-  7,
-  10,
-  33,
-  100,
-  127,
-  128,
-  1000,
-  2047,
-  2048,
-  2049,
-  5000,
-  30_719,
-  30_720,
-  100_000,
-  1 << 30,
-  1 << 46,
-]
+fn sampled_roots(float: Float) -> List<Root> {
+  (octave, last) = (float.octave(), Int(float.last_normal()))
+  var roots: List<Root> = [1, 2, 3, 4, 5, 7, 10, 33, 100, 127, 128, 1000, 5000, 100_000]
+  for root in [octave - 1, octave, octave + 1, last, last + 1, 1 << 30, 1 << 46] {
+    roots.push_unique(root)
+  }
+
+  roots
+}
 
 type Audit { trick: Trick, scales: Scales, scorer: Scorer, accurate_roots: List<F64> }
 
 fn main() {
-  if Env.args().is_empty() {
-    Audit.new(Trick { root: 2 }).check_all()
-    for root in sampled_roots {
-      for is_refined in [false, true] { Audit.new(Trick { root, is_refined }).check_sample() }
-    }
-  }
-
-  for word in Env.args() {
+  name = Env.args().first() else return check_samples()
+  float = Float.from_name(name) else fail error.other("the first argument names a float")
+  for word in Env.args()[1..] {
     number = word.to_int() else fail error.other("a root is a whole number")
     root = Root.of(number) else fail error.other("a root is 1 or more")
-    for is_refined in [false, true] { Audit.new(Trick { root, is_refined }).check_all() }
+    for is_refined in [false, true] { Audit.new(Trick { root, is_refined, float }).check_all() }
+  }
+}
+
+fn check_samples() {
+  Audit.new(Trick { root: 2 }).check_all()
+  for float in Float.all {
+    for root in sampled_roots(float) {
+      for is_refined in [false, true] {
+        Audit.new(Trick { root, is_refined, float }).check_sample()
+      }
+    }
   }
 }
 
 fn Audit.new(trick: Trick) -> Audit {
-  accurate_roots =
-    List.filled_by(normal_count, at => accurate_root(decode(input_at(at)), trick.root))
+  accurate_roots = List.filled_by(
+    trick.float.normal_count(),
+    at => accurate_root(trick.float.decode(input_at(trick.float, at)), trick.root),
+  )
 
   Audit {
     trick,
@@ -73,7 +68,10 @@ fn Audit.new(trick: Trick) -> Audit {
 fn Audit.check_all(self) {
   scores = parallel.filled_by(constant_count, magic => @check_constant(u16(magic)))
   @check_searches(scores)
-  _ = parallel.filled_by(normal_count, at => @check_sides(input_at(at)))
+  _ = parallel.filled_by(
+    @trick.float.normal_count(),
+    at => @check_sides(input_at(@trick.float, at)),
+  )
 }
 
 fn Audit.check_sample(self) {
@@ -81,20 +79,27 @@ fn Audit.check_sample(self) {
     @check_constant(@trick.estimate() +% u16(step * sample_stride))
   })
 
+  // That stride is nearly two of bfloat16's octaves, so these fill in the default range.
+  octave = @trick.float.octave()
+  _ = parallel.filled_by(32, step => {
+    @check_constant(u16(@trick.estimate() - octave + step * (octave / 16 + 1)))
+  })
+
   _ = parallel.filled_by(
-    normal_count / sample_stride,
-    step => @check_sides(input_at(step * sample_stride)),
+    @trick.float.normal_count() / sample_stride,
+    step => @check_sides(input_at(@trick.float, step * sample_stride)),
   )
 }
 
 // Returns the constant's true score.
 fn Audit.check_constant(self, magic: u16) -> Score {
-  errors = List.filled_by(normal_count, at => @error(magic, input_at(at)))
+  errors =
+    List.filled_by(@trick.float.normal_count(), at => @error(magic, input_at(@trick.float, at)))
   @check_run_bounds(magic, errors)
-  var score = Score { magic, error: 0.0, worst_input: first_normal }
+  var score = Score { magic, error: 0.0, worst_input: @trick.float.first_normal() }
   for at, found in errors {
     if found > score.error {
-      score = Score { magic, error: found, worst_input: input_at(at) }
+      score = Score { magic, error: found, worst_input: input_at(@trick.float, at) }
     }
   }
 
@@ -106,7 +111,8 @@ fn Audit.check_constant(self, magic: u16) -> Score {
 fn Audit.check_run_bounds(self, magic: u16, errors: [F64]) {
   curve = Curve { trick: @trick, scales: @scales, magic }
   var stretch = List<Run>()
-  for quotient in Int(first_normal) / @trick.root..=Int(last_normal) / @trick.root {
+  for quotient in Int(@trick.float.first_normal()) / @trick.root
+      ..=Int(@trick.float.last_normal()) / @trick.root {
     run = curve.run(quotient)
     if stretch.last() is some(previous) and not curve.is_smooth(previous, run) {
       @check_stretch(curve, stretch, errors)
@@ -128,14 +134,16 @@ fn Audit.check_stretch(self, curve: Curve, runs: [Run], errors: [F64]) {
     least_so_far = min(least_so_far, run.error)
     (left, right) = (Run { ..run, error: least_so_far }, Run { ..run, error: least_from[at] })
     bound = curve.bound_over_runs(left, right)
-    if not errors[run.first - first_normal..=run.last - first_normal].all(found => found <= bound) {
+    if not errors[
+      run.first - @trick.float.first_normal()..=run.last - @trick.float.first_normal()
+    ].all(found => found <= bound) {
       @refute("constant {curve.magic} exceeds a bound of {bound} in {run}")
     }
   }
 }
 
 // Checks the premise `step_keeps_sides`, for every pair of guesses.
-fn Audit.check_sides(self, input: Normal) {
+fn Audit.check_sides(self, input: u16) {
   if not @trick.is_refined { return }  // Without the step, it's proved.
   suspect = Suspect.new(@trick, input)
   quotient = u16(Int(input) / @trick.root)
@@ -172,12 +180,12 @@ fn Audit.check_searches(self, scores: [Score]) {
   }
 }
 
-fn Audit.error(self, magic: u16, input: Normal) -> F64 {
-  accurate = @accurate_roots[input - first_normal]
-  answer = decode(@trick.apply(magic, input))
+fn Audit.error(self, magic: u16, input: u16) -> F64 {
+  accurate = @accurate_roots[input - @trick.float.first_normal()]
+  answer = @trick.float.decode(@trick.apply(magic, input))
   if answer.is_finite() { (answer - accurate).abs() / accurate } else { F64.infinity() }
 }
 
 fn Audit.refute(self, finding: Str) { fail error.other("for {@trick}, {finding}") }
 
-fn input_at(position: Int) -> Normal { u16(first_normal + position) }
+fn input_at(float: Float, position: Int) -> u16 { u16(float.first_normal() + position) }
