@@ -115,20 +115,3 @@ fn Float.encode_magnitude(self, magnitude: F64) -> u16 {
   odd = (wide >> @extra_mantissa_bits()) & 1
   u16((wide + just_under_half + odd) >> @extra_mantissa_bits())
 }
-
-// The invented float's names, for the modules that don't take a float yet.
-pub const mantissa_bits = Float.invented.mantissa_bits
-pub const bias = Float.invented.bias
-pub const octave = Float.invented.octave()
-pub const first_normal = Float.invented.first_normal()
-pub const last_normal = Float.invented.last_normal()
-pub const normal_count = Float.invented.normal_count()
-pub type Normal = u16 where first_normal <= it <= last_normal
-
-pub fn decode(bits: u16) -> F64 { Float.invented.decode(bits) }
-
-pub fn significand(bits: u16) -> Int { Float.invented.significand(bits) }
-
-pub fn encode(number: F64) -> u16 { Float.invented.encode(number) }
-
-pub fn max_rounding(magnitude: F64) -> F64 { Float.invented.max_rounding(magnitude) }

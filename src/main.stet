@@ -1,5 +1,6 @@
 import cli
 import system { Setting, Stdout }
+import ./float16 { Float }
 import ./report
 import ./scorer { Scorer }
 import ./search { Range, search }
@@ -7,15 +8,16 @@ import ./trick { Root, Trick }
 
 type Radius = Int where it >= 0, "must be 0 or more"
 
-// Searches for the magic constant that best approximates x^(-1/ROOT) in an invented 16-bit float,
+// Searches for the magic constant that best approximates x^(-1/ROOT) in a 16-bit float,
 // and lights two disco balls with the best and the poorest that it scored.
 data Options {
-  root: Root = 2,         // 1 for a reciprocal, 2 (the default) for a square root's, and so on
-  radius: Radius = 2048,  // try the constants within N of the estimate
-  refine: Bool,           // follow each guess with one step of Newton's method
+  root: Root = 2,            // 1 for a reciprocal, 2 (the default) for a square root's, and so on
+  float: Float = :invented,  // the float to work in
+  radius: Radius?,           // try the constants within N of the estimate (one doubling by default)
+  refine: Bool,              // follow each guess with one step of Newton's method
 }
 
-Options is cli.Cli { root as "ROOT" }
+Options is cli.Cli { root as "ROOT", float as "--float NAME" }
 
 fn main() -> u8 {
   // The summary and the balls are both of the one search's findings, for the trick that it tried.
@@ -33,8 +35,8 @@ fn main() -> u8 {
   options = usual_options(Env.args())
     else (cli.read<Options>("prospector") catch e { return cli.report(e) })
 
-  trick = Trick { root: options.root, is_refined: options.refine }
-  range = Range.around(trick.estimate(), options.radius)
+  trick = Trick { root: options.root, is_refined: options.refine, float: options.float }
+  range = Range.around(trick.estimate(), options.radius else trick.float.octave())
   findings = search(Scorer.new(trick), range)
   Console.print(report.summary(trick, range, findings))
   Console.print("")
@@ -45,7 +47,7 @@ fn main() -> u8 {
 // Reads a valid command line that's spelled in the usual way, and returns none for any other. The
 // general parser takes about as long as a search does, so it's kept for help, errors and the rest.
 fn usual_options(words: [Setting]) -> Options? {
-  var options = Options { refine: false }, has_root = false, at = 0
+  var options = Options { radius: none, refine: false }, has_root = false, at = 0
   while at < words.size {
     if words[at] == "--refine" {
       options.refine = true
@@ -53,6 +55,9 @@ fn usual_options(words: [Setting]) -> Options? {
       at += 1
       value = try words.get(at)
       options.radius = try Radius.of(try value.parse_digits(10))
+    } else if words[at] == "--float" {
+      at += 1
+      options.float = try Float.from_name(try words.get(at))
     } else if not has_root {
       options.root = try Root.of(try words[at].parse_digits(10))
       has_root = true

@@ -1,7 +1,7 @@
 // These tests run the real main on a simulated machine.
 import server/scenarios { CommandResult, run_command }
 import ./ball { Ball }
-import ./float16 { decode }
+import ./float16 { Float }
 import ./plain
 import ./scorer { Score }
 
@@ -12,7 +12,7 @@ const saved_reports = embed "../test/reports/"
 
 // The report for `3 --radius 5` is saved as 3_radius_5.out.
 fn expect_saved_report(command: Str) {
-  name = command.replace(" --", "_").replace(" ", "_") + ".out"
+  name = command.replace("--", "").replace(" ", "_") + ".out"
   (_, saved) = saved_reports.first_where(file => file.0 == name) else panic("no report is saved")
   expect run_command(command) == CommandResult { stdout: saved.utf8_lossy() }
 }
@@ -58,9 +58,45 @@ test "a winner inside the range gets no note, even if a wider search beats it" w
   with_tool(() => expect_saved_report(command))
 }
 
-fn plain_score_line(score: Score) -> Text {
+test "everything in the report follows the chosen float" with scenarios {
+  command = each(
+    "--float half",
+    "2 --float bfloat16",
+    "4 --float half --refine",
+    "--float bfloat16 --refine --radius 65535",
+    "3 --float invented",
+  )
+
+  with_tool(() => expect_saved_report(command))
+}
+
+test "the invented float is the default" with scenarios {
+  command = each("", "1 --refine", "3 --radius 5")
+  with_tool(() => {
+    expect run_command("{command} --float invented") == run_command(command)
+  })
+}
+
+test "a radius that's given is used, even if it's another float's default" with scenarios {
+  with_tool(() => {
+    expect run_command("--float half --radius 2048").stdout.contains("4,097 constants")
+    expect run_command("--radius 2048 --float bfloat16").stdout.contains("4,097 constants")
+    expect run_command("--radius=128 --float=invented").stdout.contains("257 constants")
+  })
+}
+
+test "an unknown float is refused with a list of the three, which the help has too" with scenarios {
+  name = each("invented", "half", "bfloat16")
+  with_tool(() => {
+    result = run_command("--float float32")
+    expect result.exit_code == 2 and result.stdout == "" and result.stderr.contains(name)
+    expect run_command("--help").stdout.contains(name)
+  })
+}
+
+fn plain_score_line(float: Float, score: Score) -> Text {
   error = if score.error.is_finite() { "{(score.error * 100.0).to_fixed(4)}%" } else { "infinite" }
-  "0x{score.magic.hex(4)}, worst error {error} at x = {decode(score.worst_input)}"
+  "0x{score.magic.hex(4)}, worst error {error} at x = {float.decode(score.worst_input)}"
 }
 
 // Returns what the program should print, from the range on, by way of the plain search.
@@ -77,8 +113,8 @@ fn plain_lines(trick: Trick, radius: Int) -> List<Text> {
   var summary: List<Text> = [
     "Range     0x{low.hex(4)} to 0x{high.hex(4)}, around the estimate 0x{center.hex(4)}",
     "Tried     {tried}: {finishers.size.with_commas()} fully scored, {dropped} dropped",
-    "Winner    {plain_score_line(winner)}",
-    "Poorest   {plain_score_line(poorest)}",
+    "Winner    {plain_score_line(trick.float, winner)}",
+    "Poorest   {plain_score_line(trick.float, poorest)}",
   ]
 
   if not (low < winner.magic < high) {
@@ -95,12 +131,12 @@ fn plain_lines(trick: Trick, radius: Int) -> List<Text> {
 test "the counts, scores and balls are the plain search's, for any root" (seed: u64)
     with scenarios {
   set_time_limit(120s)
-  (trick, magic) = plain.any_trick_and_magic(seed, :invented)
+  (trick, magic) = plain.any_trick_and_magic(seed, each(Float.all))
   radius = [0, 1, 30, 700, 2048][magic % 5]
   refine = if trick.is_refined { "--refine" } else { "" }
+  command = "{trick.root} --float {trick.float.name} --radius {radius} {refine}"
   with_tool(() => {
-    lines =
-      run_command("{trick.root} --radius {radius} {refine}").stdout.lines().map(line => Text(line))
+    lines = run_command(command).stdout.lines().map(line => Text(line))
     expect lines[3..] == plain_lines(trick, radius)
   })
 }
@@ -132,7 +168,7 @@ test "a root has to be a whole number from 1 up" with scenarios {
 
 const sample_words: List<Setting> = [
   "--refine", "--radius", "--radius=5", "--", "0", "7", "007", "+7", "-7", "1_0", "", "x",
-  "9223372036854775807", "9223372036854775808",
+  "--float", "half", "bfloat16", "Half", "9223372036854775807", "9223372036854775808",
 ]
 
 test "the quick reader agrees with the general parser on every short line that it accepts" {
@@ -148,11 +184,12 @@ test "the quick reader agrees with the general parser on every short line that i
   }
 }
 
-expect usual_options(["3", "--refine", "--radius", "9"])
-  == Options { root: 3, radius: 9, refine: true }
+expect usual_options(["3", "--refine", "--radius", "9", "--float", "half"])
+  == Options { root: 3, float: :half, radius: 9, refine: true }
 
 test "other spellings still work, through the general parser" with scenarios {
   with_tool(() => {
     expect run_command("--radius=9 -- 3") == run_command("3 --radius 9")
+    expect run_command("--float=bfloat16") == run_command("--float bfloat16")
   })
 }

@@ -1,6 +1,6 @@
 // Puts a search's findings into words and pictures.
 import ./ball { Ball }
-import ./float16 { bias, decode, mantissa_bits, normal_count }
+import ./float16 { Float }
 import ./scorer { Score }
 import ./search { Findings, Range }
 import ./trick { RelativeError, Trick }
@@ -29,14 +29,14 @@ pub fn summary(trick: Trick, range: Range, findings: Findings) -> Text {
   text.reserve(usual_summary_size)
   text.add("""
     Target    x^(-1/{trick.root}), guessed as magic - bits(x) / {trick.root}{refinement}
-    Float     1 sign, 4 exponent and {mantissa_bits} mantissa bits, bias {bias}
-    Inputs    all {normal_count.with_commas()} positive normals
+    Float     {layout(trick.float)}
+    Inputs    all {trick.float.normal_count().with_commas()} positive normals
     Range     {hex(range.low)} to {hex(range.high)}, around the estimate {hex(trick.estimate())}
     Tried     {tried}: {finished} fully scored, {dropped} dropped
     """)
 
-  add_score(edit text, "Winner ", findings.winner)
-  add_score(edit text, "Poorest", findings.poorest)
+  add_score(edit text, "Winner ", trick.float, findings.winner)
+  add_score(edit text, "Poorest", trick.float, findings.poorest)
 
   // It ends in a number so far, so it can't end with the note by chance.
   prove text[text.size - 1] != edge_note[edge_note.size - 1]
@@ -47,9 +47,18 @@ pub fn summary(trick: Trick, range: Range, findings: Findings) -> Text {
   text
 }
 
-fn add_score(edit text: Text, title: Str, score: Score) {
+fn layout(float: Float) -> Text {
+  bits = "1 sign, {float.exponent_bits()} exponent and {float.mantissa_bits} mantissa bits"
+  if float is :invented {
+    "{bits}, bias {float.bias}"
+  } else {
+    "{float.name}: {bits}, bias {float.bias}"
+  }
+}
+
+fn add_score(edit text: Text, title: Str, float: Float, score: Score) {
   text.add("\n{title}   {hex(score.magic)}, worst error {percent(score.error)} at x = ")
-  text.add_f64(decode(score.worst_input))
+  text.add_f64(float.decode(score.worst_input))
 }
 
 // Lines of ASCII, each with its newline.
