@@ -70,6 +70,11 @@ test "everything in the report follows the chosen float" with scenarios {
   with_tool(() => expect_saved_report(command))
 }
 
+test "a useless winner gets a warning, after any note about the edge" with scenarios {
+  command = each("1 --float half --radius 65535", "1 --float bfloat16")
+  with_tool(() => expect_saved_report(command))
+}
+
 test "the invented float is the default" with scenarios {
   command = each("", "1 --refine", "3 --radius 5")
   with_tool(() => {
@@ -119,6 +124,10 @@ fn plain_lines(trick: Trick, radius: Int) -> List<Text> {
 
   if not (low < winner.magic < high) {
     summary.push("Note      the winner is at the range's edge, so a larger --radius may do better")
+  }
+
+  if not (winner.error < 1.0) {
+    summary.push("Note      the winner is 100% or more off for some input, so don't use it")
   }
 
   balls = List.filled_by(ball.height, row => Text("{left[row]} {right[row]}".trim_end()))

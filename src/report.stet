@@ -17,9 +17,16 @@ const usual_summary_size = 512
 const edge_note =
   "\nNote      the winner is at the range's edge, so a larger --radius may do better"
 
+const useless_note = "\nNote      the winner is 100% or more off for some input, so don't use it"
+
 pub fn summary(trick: Trick, range: Range, findings: Findings) -> Text {
-  // It ends with the note exactly when the winner is the range's lowest or highest constant.
-  claim result.ends_with(edge_note) == [range.low, range.high].has(findings.winner.magic)
+  // Its last line says not to use the winner exactly when that's 100% or more off.
+  claim result.ends_with(useless_note) == (findings.winner.error >= 1.0)
+
+  // Apart from that line, it ends with the note about the edge exactly when the winner is the
+  // range's lowest or highest constant.
+  claim (result.ends_with(edge_note) or result.ends_with(edge_note + useless_note))
+    == [range.low, range.high].has(findings.winner.magic)
 
   refinement = if trick.is_refined { ", then one Newton step" } else { "" }
   tried = range.size().with_noun("constant")
@@ -38,12 +45,14 @@ pub fn summary(trick: Trick, range: Range, findings: Findings) -> Text {
   add_score(edit text, "Winner ", trick.float, findings.winner)
   add_score(edit text, "Poorest", trick.float, findings.poorest)
 
-  // It ends in a number so far, so it can't end with the note by chance.
+  // It ends in a number so far, so it can't end with a note by chance.
   prove text[text.size - 1] != edge_note[edge_note.size - 1]
+  prove text[text.size - 1] != useless_note[useless_note.size - 1]
   if findings.winner.magic == range.low or findings.winner.magic == range.high {
     text.add(edge_note)
   }
 
+  if findings.winner.error >= 1.0 { text.add(useless_note) }
   text
 }
 
@@ -133,3 +142,11 @@ fn percent(error: RelativeError) -> Text {
 
 expect percent(0.034212345) == "3.4212%"
 expect percent(F64.infinity()) == "infinite"
+
+test "the warning goes by the unrounded error, and exactly 100% gets it" {
+  (error, is_warned) = each((1.0.nextafter(0.0), false), (1.0, true))
+  score = Score { magic: 1, error, worst_input: 0x4000 }
+  findings = Findings { winner: score, poorest: score, finishers: [score] }
+  text = summary(Trick { root: 2 }, Range { low: 0, high: 2 }, findings)
+  expect text.contains("worst error 100.0000%") and text.contains("don't use it") == is_warned
+}

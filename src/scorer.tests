@@ -54,3 +54,13 @@ test "a full score matches where guesses are so tiny that their errors tie at 10
   magic = u16(Int(trick.estimate()) + 128 * each(-70, -54, -53, -30, 4, 12, 60))
   expect Scorer.new(trick).score(magic, no_limit) == :scored(plain.score(trick, magic))
 }
+
+// Every range has the estimate, so no report for the invented float says not to use its winner.
+test "in the invented float, the estimate is never 100% off" {
+  set_time_limit(120s)
+  is_refined = each(false, true)
+  for root in List.filled_by(31_000, at => at + 1) + List.filled_by(48, at => 1 << (15 + at)) {
+    trick = Trick { root, is_refined }
+    expect Scorer.new(trick).score(trick.estimate(), 0.99) is :scored(_)
+  }
+}
