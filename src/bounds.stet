@@ -173,7 +173,7 @@ fn Curve.runs_to_next_cut(self, run: Run) -> Int {
   (root, octave) = (@trick.root, @trick.float.octave())
   guess = @magic -% u16(run.quotient)
   to_octave_end = (run.quotient * root + 1).round_up(octave) / root - 1 - run.quotient
-  to_either_exponent = min(to_octave_end, Int(guess) % octave)
+  to_either_exponent = min(to_octave_end, @trick.float.mantissa(guess))
 
   // With each run, the guess's significand falls by 1, and the input's rises by the root.
   gap = @trick.float.significand(guess) - @trick.float.significand(run.last)

@@ -6,10 +6,14 @@ part lemmas/float16
 
 // For the invented float, IEEE 754 would choose a bias of 7. With 8 its normals run from 1/128 to
 // just under 128, so the reciprocal of each one is normal too, or else is 128 itself.
-pub table Float | mantissa_bits: MantissaBits | bias: Bias {
-  invented      | 11                          | 8
-  half          | 10                          | 15
-  bfloat16      | 7                           | 127
+//
+// The last three columns follow from the first two, and are here so that no answer has to work them
+// out. The ceiling is the first power of two that's too large to be finite.
+pub table Float | mantissa_bits: MantissaBits | bias: Bias | subnormal_step: F64
+    | smallest_normal: F64 | ceiling: F64 {
+  invented | 11 | 8   | two_to(-18)  | two_to(-7)   | two_to(7)
+  half     | 10 | 15  | two_to(-24)  | two_to(-14)  | two_to(16)
+  bfloat16 | 7  | 127 | two_to(-133) | two_to(-126) | two_to(128)
 }
 
 type MantissaBits = Int where 7 <= it <= 11
@@ -36,19 +40,12 @@ pub fn Float.normal_count(self) -> Int { Int(@last_normal() - @first_normal()) +
 // These are the bits of a positive normal.
 pub fn Float.is_normal(self, bits: u16) -> Bool { @first_normal() <= bits <= @last_normal() }
 
-fn Float.smallest_normal(self) -> F64 { power_of_two(1 - @bias) }
-
-fn Float.subnormal_step(self) -> F64 { power_of_two(1 - @bias - @mantissa_bits) }
-
-// The first power of two that's too large to be finite.
-fn Float.ceiling(self) -> F64 { power_of_two((1 << @exponent_bits()) - 1 - @bias) }
-
 // An F64 has 52 mantissa bits and a bias of 1023.
 fn Float.extra_mantissa_bits(self) -> Int { 52 - @mantissa_bits }
 
 fn Float.extra_bias(self) -> u64 { u64(1023 - @bias) << 52 }
 
-fn power_of_two(exponent: Int) -> F64 { F64.from_bits(u64(1023 + exponent) << 52) }
+fn two_to(exponent: Int) -> F64 { F64.from_bits(u64(1023 + exponent) << 52) }
 
 // None of the floats has a finite number as large as this.
 pub const beyond_finite = 3.5e38
@@ -64,7 +61,7 @@ pub fn Float.decode(self, bits: u16) -> F64 {
 
   unsigned = bits & ~sign_bit
   magnitude = if unsigned < @first_normal() {
-    F64(unsigned) * @subnormal_step()
+    F64(unsigned) * @subnormal_step
   } else if unsigned <= @last_normal() {
     F64.from_bits((u64(unsigned) << @extra_mantissa_bits()) + @extra_bias())
   } else if unsigned == @infinity_bits() {
@@ -76,9 +73,14 @@ pub fn Float.decode(self, bits: u16) -> F64 {
   if bits >= sign_bit { -magnitude } else { magnitude }
 }
 
+// Returns the exponent field, with the sign bit above it.
+pub fn Float.exponent(self, bits: u16) -> Int { Int(bits) >> @mantissa_bits }
+
+pub fn Float.mantissa(self, bits: u16) -> Int { Int(bits) & (@octave() - 1) }
+
 // Returns the mantissa with the leading 1 that all but the subnormals have.
 pub fn Float.significand(self, bits: u16) -> Int {
-  mantissa = Int(bits) % @octave()
+  mantissa = @mantissa(bits)
   if (bits & ~sign_bit) < @first_normal() { mantissa } else { @octave() + mantissa }
 }
 
@@ -93,8 +95,8 @@ pub fn Float.encode(self, number: F64) -> u16 {
 // Returns the most that `encode` can change a number whose magnitude is at most this.
 pub fn Float.max_rounding(self, magnitude: F64) -> F64 {
   if not (magnitude <= @decode(@last_normal())) { return F64.infinity() }
-  octave_start = F64.from_bits(max(magnitude, @smallest_normal()).bits() >> 52 << 52)
-  octave_start * power_of_two(-1 - @mantissa_bits)
+  octave_start = F64.from_bits(max(magnitude, @smallest_normal).bits() >> 52 << 52)
+  octave_start * two_to(-1 - @mantissa_bits)
 }
 
 fn Float.encode_magnitude(self, magnitude: F64) -> u16 {
@@ -102,9 +104,9 @@ fn Float.encode_magnitude(self, magnitude: F64) -> u16 {
   claim result <= @infinity_bits()
   claim never panics
 
-  if magnitude >= @ceiling() { return @infinity_bits() }
-  if magnitude < @smallest_normal() {
-    steps = (magnitude / @subnormal_step()).round_half_even()
+  if magnitude >= @ceiling { return @infinity_bits() }
+  if magnitude < @smallest_normal {
+    steps = (magnitude / @subnormal_step).round_half_even()
     prove 0.0 <= steps <= F64(@octave())
     return u16(steps.to_int(0, @octave()) else panic("a subnormal is under an octave of steps"))
   }

@@ -29,6 +29,9 @@ pub fn summary(trick: Trick, range: Range, findings: Findings) -> Text {
     == [range.low, range.high].has(findings.winner.magic)
 
   refinement = if trick.is_refined { ", then one Newton step" } else { "" }
+  float = trick.float
+  (name, colon) = if float is :invented { ("", "") } else { (float.name, ": ") }
+  (exponent, mantissa, bias) = (float.exponent_bits(), float.mantissa_bits, float.bias)
   tried = range.size().with_noun("constant")
   finished = findings.finishers.size.with_commas()
   dropped = (range.size() - findings.finishers.size).with_commas()
@@ -36,14 +39,14 @@ pub fn summary(trick: Trick, range: Range, findings: Findings) -> Text {
   text.reserve(usual_summary_size)
   text.add("""
     Target    x^(-1/{trick.root}), guessed as magic - bits(x) / {trick.root}{refinement}
-    Float     {layout(trick.float)}
-    Inputs    all {trick.float.normal_count().with_commas()} positive normals
+    Float     {name}{colon}1 sign, {exponent} exponent and {mantissa} mantissa bits, bias {bias}
+    Inputs    all {float.normal_count().with_commas()} positive normals
     Range     {hex(range.low)} to {hex(range.high)}, around the estimate {hex(trick.estimate())}
     Tried     {tried}: {finished} fully scored, {dropped} dropped
     """)
 
-  add_score(edit text, "Winner ", trick.float, findings.winner)
-  add_score(edit text, "Poorest", trick.float, findings.poorest)
+  add_score(edit text, "Winner ", float, findings.winner)
+  add_score(edit text, "Poorest", float, findings.poorest)
 
   // It ends in a number so far, so it can't end with a note by chance.
   prove text[text.size - 1] != edge_note[edge_note.size - 1]
@@ -54,15 +57,6 @@ pub fn summary(trick: Trick, range: Range, findings: Findings) -> Text {
 
   if findings.winner.error >= 1.0 { text.add(useless_note) }
   text
-}
-
-fn layout(float: Float) -> Text {
-  bits = "1 sign, {float.exponent_bits()} exponent and {float.mantissa_bits} mantissa bits"
-  if float is :invented {
-    "{bits}, bias {float.bias}"
-  } else {
-    "{float.name}: {bits}, bias {float.bias}"
-  }
 }
 
 fn add_score(edit text: Text, title: Str, float: Float, score: Score) {

@@ -8,17 +8,15 @@ const max_octave_count = 254
 // An octave is cut into slices, so that any significand is within 1/64 of its slice's center.
 const slice_count = 32
 
-fn slice_size(float: Float) -> Int { float.octave() / slice_count }
-
-fn half_slice(float: Float) -> F64 { F64(slice_size(float) - 1) / 2.0 }
-
-data Center { log2: F64, reciprocal: F64 }
+data Center { mantissa: F64, log2: F64, reciprocal: F64 }
 
 // Each float's in turn.
 const centers = List.filled_by(Float.all.size * slice_count, at => {
-  (float, slice) = (Float.all[at / slice_count], at % slice_count)
-  significand = F64(float.octave() + slice * slice_size(float)) + half_slice(float)
-  Center { log2: (significand / F64(float.octave())).log2(), reciprocal: 1.0 / significand }
+  (octave, slice) = (Float.all[at / slice_count].octave(), at % slice_count)
+  slice_size = octave / slice_count
+  mantissa = F64(slice * slice_size) + F64(slice_size - 1) / 2.0
+  significand = F64(octave) + mantissa
+  Center { mantissa, log2: (significand / F64(octave)).log2(), reciprocal: 1.0 / significand }
 })
 
 fn center(float: Float, slice: Int) -> Center { centers[Int(float) * slice_count + slice] }
@@ -75,9 +73,9 @@ pub fn Scales.new(float: Float, root: Root) -> Scales {
 pub inline fn Scales.at(self, input: u16) -> F64 {
   require @float.is_normal(input)
 
-  slice = Int(input) % @float.octave() / slice_size(@float)
-  from_center = F64(Int(input) % slice_size(@float)) - half_slice(@float)
-  d = from_center * center(@float, slice).reciprocal
+  mantissa = @float.mantissa(input)
+  slice = (mantissa * slice_count) >> @float.mantissa_bits
+  d = (F64(mantissa) - center(@float, slice).mantissa) * center(@float, slice).reciprocal
   series = (1.0 + d * @binomials[0]) + d * d * (@binomials[1] + d * @binomials[2])
-  @of_octaves[Int(input) / @float.octave() - 1] * @of_centers[slice] * series
+  @of_octaves[@float.exponent(input) - 1] * @of_centers[slice] * series
 }

@@ -9,8 +9,8 @@ pub proof fn decoding_keeps_order(float: Float, low: u16, high: u16) {
   } else if low >= float.first_normal() {
     prove 0.0 <= float.decode(low) <= float.decode(high) by bits
   } else {
-    prove 0.0 <= float.decode(low) <= float.smallest_normal()
-    prove float.decode(high) >= float.smallest_normal() by bits
+    prove 0.0 <= float.decode(low) <= float.smallest_normal
+    prove float.decode(high) >= float.smallest_normal by bits
   }
 }
 
@@ -41,17 +41,14 @@ proof fn rounding_keeps_magnitudes_in_order(float: Float, low: F64, high: F64) {
     <= float.decode(float.encode_magnitude(low))
     <= float.decode(float.encode_magnitude(high))
 
-  if high < float.smallest_normal() {
+  if high < float.smallest_normal {
+    prove 0.0 <= low / float.subnormal_step <= high / float.subnormal_step <= F64(float.octave())
     prove 0.0
-      <= low / float.subnormal_step()
-      <= high / float.subnormal_step()
-      <= F64(float.octave())
-    prove 0.0
-      <= (low / float.subnormal_step()).round_half_even()
-      <= (high / float.subnormal_step()).round_half_even()
+      <= (low / float.subnormal_step).round_half_even()
+      <= (high / float.subnormal_step).round_half_even()
       <= F64(float.octave())
     prove float.encode_magnitude(low) <= float.encode_magnitude(high)
-  } else if low >= float.smallest_normal() {
+  } else if low >= float.smallest_normal {
     prove float.encode_magnitude(low) <= float.encode_magnitude(high)
   } else {
     prove float.encode_magnitude(low) <= float.first_normal() <= float.encode_magnitude(high)
