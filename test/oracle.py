@@ -2,11 +2,13 @@
 """Checks the built program against a version that shares no code or math library with it.
 
 The roots are worked out in 30-digit decimals, and every constant is tried on every input.
+Half's and bfloat16's bits are read by Python's own binary16 and binary32.
 """
 import bisect
 import math
 import os
 import re
+import struct
 import subprocess
 from decimal import Decimal, getcontext
 from operator import truediv
@@ -14,47 +16,65 @@ from operator import truediv
 getcontext().prec = 30
 
 
-def value(bits):
+def invented_value(bits):
     sign = -1 if bits >= 0x8000 else 1
     exponent, mantissa = bits >> 11 & 15, bits & 2047
     if exponent == 15:
-        return math.inf  # Infinities and NaNs all have an infinite error.
+        return math.inf
     return sign * math.ldexp(mantissa + (2048 if exponent else 0), max(exponent, 1) - 8 - 11)
 
 
-VALUES = [value(bits) for bits in range(0x10000)]
-NORMALS = [bits for bits in range(0x8000) if 0 < bits >> 11 < 15]
-LOGS = [Decimal(VALUES[bits]).ln() for bits in NORMALS]
-MIDPOINTS = [(low + high) / 2 for low, high in zip(VALUES[:0x7800], VALUES[1:0x7800] + [128])]
+class Float:
+    def __init__(self, name, value, smallest_normal, too_large):
+        self.name = name
+        # Infinities and NaNs all have an infinite error.
+        self.values = [x if math.isfinite(x) else math.inf for x in map(value, range(0x10000))]
+        self.normals = [bits for bits, x in enumerate(self.values) if smallest_normal <= x < math.inf]
+        self.logs = [Decimal(self.values[bits]).ln() for bits in self.normals]
+        finite = self.values[: self.values.index(math.inf)]
+        self.midpoints = [(low + high) / 2 for low, high in zip(finite, finite[1:] + [too_large])]
+
+    def rounded(self, number):
+        bits = bisect.bisect_left(self.midpoints, abs(number))
+        if bits % 2 == 1 and self.midpoints[bits] == abs(number):
+            bits += 1
+        return math.copysign(self.values[bits], number)
+
+    def answers(self, root, is_refined, magic):
+        values = self.values
+        guesses = [values[(magic - bits // root) & 0xFFFF] for bits in self.normals]
+        if not is_refined:
+            return guesses
+        return [
+            self.rounded(y * (root + 1 - values[bits] * y**root) / root)
+            for bits, y in zip(self.normals, guesses)
+        ]
 
 
-def rounded(number):
-    bits = bisect.bisect_left(MIDPOINTS, abs(number))
-    if bits % 2 == 1 and MIDPOINTS[bits] == abs(number):
-        bits += 1
-    return math.copysign(VALUES[bits], number)
+def half_value(bits):
+    return struct.unpack(">e", bits.to_bytes(2, "big"))[0]
 
 
-def answers(root, is_refined, magic):
-    guesses = [VALUES[(magic - bits // root) & 0xFFFF] for bits in NORMALS]
-    if not is_refined:
-        return guesses
-    return [
-        rounded(y * (root + 1 - VALUES[bits] * y**root) / root)
-        for bits, y in zip(NORMALS, guesses)
-    ]
+def bfloat16_value(bits):
+    return struct.unpack(">f", bits.to_bytes(2, "big") + bytes(2))[0]
 
 
-def check(root, radius, is_refined=False):
-    arguments = [str(root), "--radius", str(radius)] + ["--refine"] * is_refined
+INVENTED = Float("invented", invented_value, 2**-7, 2**7)
+HALF = Float("half", half_value, 2**-14, 2**16)
+BFLOAT16 = Float("bfloat16", bfloat16_value, 2**-126, 2**128)
+
+
+def check(layout, root, radius, is_refined=False):
+    arguments = [str(root), "--float", layout.name, "--radius", str(radius)]
+    arguments += ["--refine"] * is_refined
     output = subprocess.check_output([os.environ["PROGRAM"], *arguments], text=True)
     low, high = (int(end, 16) for end in re.search(r"Range +(\w+) to (\w+)", output).groups())
     assert high - low == 2 * radius, output
 
-    roots = [float((-log / root).exp()) for log in LOGS]
+    roots = [float((-log / root).exp()) for log in layout.logs]
 
     def ratios(magic):
-        return list(map(truediv, answers(root, is_refined, magic), roots))
+        return list(map(truediv, layout.answers(root, is_refined, magic), roots))
 
     def worst_error(magic):
         found = ratios(magic)
@@ -67,16 +87,26 @@ def check(root, radius, is_refined=False):
     for title, magic, error, x in re.findall(r"(\w+) +(\w+), worst error (\S+) at x = (\S+)", output):
         magic = reported[title] = int(magic, 16)
         assert error == percent(worst_error(magic)), output
-        position = NORMALS.index(VALUES.index(float(x)))
+        position = layout.normals.index(layout.values.index(float(x)))
         assert error == percent(abs(ratios(magic)[position] - 1)), output
 
     assert reported["Winner"] == min(range(low, high + 1), key=worst_error), output
     assert low <= reported["Poorest"] <= high, output
+    assert ("don't use it" in output) == (worst_error(reported["Winner"]) >= 1), output
 
 
-check(2, 2048)  # The default search, in full.
-check(1, 100)
-check(3, 100)
-check(1000, 100)
-check(2, 30, is_refined=True)
-check(5, 30, is_refined=True)
+check(INVENTED, 2, 2048)  # The default search, in full.
+check(INVENTED, 1, 100)
+check(INVENTED, 3, 100)
+check(INVENTED, 1000, 100)
+check(INVENTED, 2, 30, is_refined=True)
+check(INVENTED, 5, 30, is_refined=True)
+check(HALF, 1, 5)  # Every constant wraps.
+check(HALF, 2, 50)
+check(HALF, 3, 50)
+check(HALF, 4, 10, is_refined=True)
+check(BFLOAT16, 1, 140)  # The last three constants don't wrap.
+check(BFLOAT16, 2, 128)
+check(BFLOAT16, 1000, 20)
+check(BFLOAT16, 3, 10, is_refined=True)
+check(BFLOAT16, 300, 1, is_refined=True)  # The step makes these over 100% off.

@@ -13,9 +13,15 @@ grep -q 'ROOT: must be 1 or more' err
 
 # The widest search takes seconds at most, for the smallest roots and the largest.
 largest=9223372036854775807
-for root in 1 2 3 1000 $largest; do
-  for refine in "" --refine; do
-    timeout 5 "$PROGRAM" $root --radius $largest $refine > out
-    grep -q '^Tried     65,536 constants' out
+for float in invented half bfloat16; do
+  for root in 1 2 3 1000 $largest; do
+    for refine in "" --refine; do
+      timeout 5 "$PROGRAM" $root --float $float --radius $largest $refine > out
+      grep -q '^Tried     65,536 constants' out
+    done
   done
 done
+
+# So does the widest in which every constant wraps to NaN, so that they tie and none is dropped.
+timeout 5 "$PROGRAM" 1 --float half --radius 1110 --refine > out
+grep -q '^Tried     2,221 constants: 2,221 fully scored' out
