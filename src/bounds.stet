@@ -272,11 +272,20 @@ fn Curve.unrounded(self, guess: F64, power: F64, input: u16) -> F64 {
   }
 }
 
+// The padding is only proved this far, so an input with a larger error gets no bound, and is
+// measured. Of finite answers, only bfloat16's can be that far off.
+const largest_padded = 1e20
+
 // Allows for the scales' error and the rounding of 64-bit floats, with plenty to spare.
-fn Curve.padded(self, rough: F64) -> F64 { rough + (1.0 + rough) * (5.0 * @scales.tolerance) }
+fn Curve.padded(self, rough: F64) -> F64 {
+  if rough > largest_padded { return F64.infinity() }
+  rough + (1.0 + rough) * (5.0 * @scales.tolerance)
+}
 
 fn rough_error(answer: F64, scale: F64) -> F64 {
-  claim if answer.abs() <= beyond_finite and is_moderate(scale) { result.is_finite() }
+  claim if answer.abs() <= beyond_finite and is_moderate(scale) { result.is_finite() } by {
+    product_is_finite(answer, scale)
+  }
 
   error = (answer * scale - 1.0).abs()
   if error.is_nan() { F64.infinity() } else { error }

@@ -6,8 +6,8 @@ part lemmas/survivors
 
 import ./float16 { sign_bit }
 import ./trick {
-  RelativeError, Trick, accurate_root, error_grows_outward, is_moderate, relative_error, true_error,
-  zero_is_wholly_wrong,
+  RelativeError, Root, Trick, accurate_root, error_grows_outward, is_moderate, relative_error,
+  true_error, unrounded_step, zero_is_wholly_wrong,
 }
 
 // An input that's likely to drop the next constant, with its accurate root.

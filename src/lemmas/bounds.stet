@@ -147,13 +147,29 @@ proof fn padding_is_enough(
 
   if answer.is_finite() {
     scale = if 0.0 <= answer <= accurate { low } else { high }
-    prove relative_error(answer, accurate) <= curve.padded(rough_error(answer, scale)) by {
-      cases answer >= 0.0, answer <= accurate, answer * scale >= 1.0
+    if rough_error(answer, scale) <= largest_padded {
+      prove -1e21 <= answer * scale <= 1e21
+      scale_is_close_enough(answer, accurate, scale, curve.scales.tolerance)
     }
 
     padding_keeps_order(curve, rough_error(answer, scale), rough)
   } else {
     padding_keeps_order(curve, rough, rough)
+  }
+}
+
+proof fn scale_is_close_enough(answer: F64, accurate: F64, scale: F64, tolerance: F64) {
+  require answer.abs() <= beyond_finite, is_moderate(accurate), is_moderate(scale)
+  require 2e-15 <= tolerance <= 1e-7, -1e21 <= answer * scale <= 1e21
+  require if 0.0 <= answer <= accurate {
+    scale * accurate - 1.0 < tolerance
+  } else {
+    1.0 - scale * accurate < tolerance
+  }
+
+  spec rough = rough_error(answer, scale)
+  claim relative_error(answer, accurate) <= rough + (1.0 + rough) * (5.0 * tolerance) by {
+    cases answer >= 0.0, answer <= accurate, answer * scale >= 1.0
   }
 }
 
@@ -166,8 +182,20 @@ proof fn padding_keeps_order(curve: Curve, low: F64, high: F64) {
   prove 1.0 <= 1.0 + low <= 1.0 + high
   prove 0.0 <= (1.0 + low) * share <= (1.0 + high) * share
   prove low <= low + (1.0 + low) * share
+  if low > largest_padded { return }
   prove curve.padded(low) <= low + (1.0 + high) * share
   prove low + (1.0 + high) * share <= curve.padded(high)
+}
+
+// The prover only follows rounding up to 1e60, so this goes by order alone.
+proof fn product_is_finite(answer: F64, scale: F64) {
+  require answer.abs() <= beyond_finite, is_moderate(scale)
+  claim (answer * scale - 1.0).is_finite()
+
+  prove answer.abs() * scale <= beyond_finite * scale
+  prove beyond_finite * scale <= beyond_finite * 1e39
+  prove -1e78 <= answer * scale <= 1e78
+  prove -1e78 - 1.0 <= answer * scale - 1.0 <= 1e78 - 1.0
 }
 
 proof fn infinite_error_is_real(curve: Curve, run: Run) {

@@ -48,6 +48,10 @@ proof fn wild_guess_is_wholly_wrong(trick: Trick, magic: u16, input: u16) {
 
   accurate = accurate_root(trick.float.decode(input), trick.root)
   if not trick.float.decode(guess).is_finite() {
+    y = trick.float.decode(guess)
+    step = unrounded_step(y, y.powi(trick.root), trick.float.decode(input), trick.root)
+    step_keeps_nonsense(y, y.powi(trick.root), trick.float.decode(input), trick.root)
+    prove not trick.float.decode(trick.float.encode(step)).is_finite()
     prove not trick.float.decode(trick.apply(magic, input)).is_finite()
   } else if trick.is_refined {
     unfold step_keeps_sides(trick)  // This case is the premise.
@@ -55,6 +59,11 @@ proof fn wild_guess_is_wholly_wrong(trick: Trick, magic: u16, input: u16) {
     zero_is_wholly_wrong(0.0, accurate)
     error_grows_outward(0.0, trick.float.decode(guess), accurate)
   }
+}
+
+proof fn step_keeps_nonsense(y: F64, power: F64, x: F64, root: Root) {
+  require not y.is_finite()
+  claim not unrounded_step(y, power, x, root).is_finite()
 }
 
 proof fn outsider_is_ruled_out(trick: Trick, magic: u16) {
