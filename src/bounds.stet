@@ -143,6 +143,7 @@ pub simd fn Curve.pieces(self) -> List<Piece> {
   var pieces = List<Piece>(), quotient = Int(@trick.float.first_normal()) / @trick.root
   pieces.reserve(usual_piece_count)
   loop {
+    // The pieces so far leave no gap.
     invariant @has_quotient(quotient) and @is_covered_below(quotient, pieces)
     decreases @trick.float.last_normal() - quotient
 

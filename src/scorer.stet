@@ -174,7 +174,6 @@ fn Trial.try_pieces(edit self) {
       not @would_replace(@curve.error_at(input), input)
     }
   } by {
-    prove @curve.has_quotient(input / @curve.trick.root)
     prove any piece in pieces { piece.first <= input / @curve.trick.root <= piece.last }
   }
 

@@ -70,6 +70,8 @@ proof fn answers_move_one_way(curve: Curve, run: Run, low: u16, input: u16, high
   first = curve.unrounded(run.guess, run.power, low)
   middle = curve.unrounded(run.guess, run.power, input)
   last = curve.unrounded(run.guess, run.power, high)
+
+  // Each answer is its step, rounded.
   prove identical(curve.answer(run, low), curve.trick.float.decode(curve.trick.float.encode(first)))
   prove identical(
     curve.answer(run, input),
@@ -148,13 +150,10 @@ proof fn padding_is_enough(
   if answer.is_finite() {
     scale = if 0.0 <= answer <= accurate { low } else { high }
     if rough_error(answer, scale) <= largest_padded {
-      prove -1e21 <= answer * scale <= 1e21
       scale_is_close_enough(answer, accurate, scale, curve.scales.tolerance)
     }
 
     padding_keeps_order(curve, rough_error(answer, scale), rough)
-  } else {
-    padding_keeps_order(curve, rough, rough)
   }
 }
 

@@ -35,11 +35,6 @@ proof fn rounding_keeps_sign(float: Float, number: F64) {
   claim if number <= 0.0 { float.decode(float.encode(number)) == -magnitude }
 
   spec unsigned = float.encode_magnitude(number.abs())
-  spec sign = u16(number.bits() >> 48) & sign_bit
-  prove unsigned < sign_bit and (sign == 0 or sign == sign_bit)
-  prove float.encode(number) == sign | unsigned
-  prove if number > 0.0 { sign == 0 }
-  prove if number < 0.0 { sign == sign_bit }
   prove if number == 0.0 { unsigned == 0 }
   sign_bit_negates(float, unsigned)
 }
@@ -48,8 +43,6 @@ proof fn sign_bit_negates(float: Float, unsigned: u16) {
   require unsigned <= float.infinity_bits()
   claim float.decode(sign_bit | unsigned) == -float.decode(unsigned)
   claim if unsigned == 0 { float.decode(unsigned) == 0.0 }
-
-  prove ((sign_bit | unsigned) & ~sign_bit) == unsigned and (unsigned & ~sign_bit) == unsigned
 }
 
 proof fn rounding_keeps_magnitudes_in_order(float: Float, low: F64, high: F64) {
