@@ -58,6 +58,7 @@ pub spec fn is_in_range(number: F64) -> Bool {
 pub fn Float.decode(self, bits: u16) -> F64 {
   claim result.is_finite() == ((bits & ~sign_bit) <= @last_normal())
   claim is_in_range(result)
+  claim result.abs() < @ceiling or not result.is_finite()
 
   unsigned = bits & ~sign_bit
   magnitude = if unsigned < @first_normal() {
