@@ -20,14 +20,15 @@
 - An input is printed with the fewest digits that read back as it in 64 bits. Below 0.000001, and from 10^21 up, it has an exponent.
 - Errors are relative: the distance from the accurate root, divided by that root.
 - Of constants that tie, the lowest wins.
-- Errors are printed as percentages, rounded to four places, so one under 0.00005% shows as 0.0000%. The winner's does from a root of about 9,705,000, though it isn't exact. The search compares errors unrounded.
+- Errors are printed as percentages, rounded to four places, so one under 0.00005% shows as 0.0000%. The winner's does from a root of about 9,705,000, though it isn't exact. The search compares errors unrounded. An error never has an exponent, however large it is.
 - If several inputs share the worst error, the lowest is named. "Share" means equal in 64-bit floats.
 - 64-bit arithmetic is the measure, for the accurate root, for the Newton step, and for which input is named as the worst. That brings these limits:
   - From a root of about 2 * 10^12, the winner's named input may not be the one that a finer measure would find worst. `44000000000000000` names 11.50390625, whose exact error is half that of 0.0078125. Both print as 0.0000%.
   - Of inputs whose exact errors are equal, the lowest may not be named. `3` names 57.609375, which ties with 0.014064788818359375.
+  - In bfloat16, an answer under about 10^-16 of the root has an error of exactly 100%, so such inputs tie. The poorest of `2 --float bfloat16 --radius 8000` is named at the lowest of them.
   - The Newton step's arithmetic can turn a near tie into a tie before it's rounded, and the errors are those of that step. The poorest of `46 --refine` has 50.4436%, where an exact step would have 50.4449%.
 - The note about the range's edge comes once, right after the `Poorest` line, also at a radius of 0, and whether or not a wider search would do better. The range doesn't grow, and the exit code stays 0.
-- The note that says not to use the winner comes last before the blank line. The balls are still drawn, and the exit code stays 0.
+- The note that says not to use the winner comes last before the blank line. The balls are still drawn, and the exit code stays 0. A winner just under 100% doesn't get it, even if that prints as 100.0000%.
 - The search begins at the range's low end, with no best to keep up with, so that constant is always the poorest that's fully scored.
 - The range stops at 0x0000 and 0xffff, however large the radius. A root or a radius of 2^63 or more is refused.
 - The subtraction wraps, so a constant far from the estimate can give a negative number, infinity or NaN. The last two count as an infinite error. The default range's poorest for a root of 1 is such a constant.

@@ -1,11 +1,12 @@
 # Magic Constant Prospector
 
-Read as an integer, a float's bits are roughly its logarithm, so `magic - bits(x) / n` is a fair guess at x^(-1/n). This command finds the `magic` with the least worst-case relative error, for any whole n from 1 to 2^63 - 1. Then it lights two disco balls, one with the winner and one with the poorest constant that it fully scored.
+Read as an integer, a float's bits are roughly its logarithm, so `magic - bits(x) / n` is a fair guess at x^(-1/n). This command finds the `magic` with the least worst-case relative error, for any whole n from 1 to 2^63 - 1, in an invented 16-bit float, in half or in bfloat16. Then it lights two disco balls, one with the winner and one with the poorest constant that it fully scored.
 
     stet build
     tmp/main                   # reciprocal square root
     tmp/main 3 --refine        # reciprocal cube root, with one Newton step after the guess
     tmp/main 5 --radius 65535  # try every 16-bit constant, not just those within 2048 of the estimate
+    tmp/main --float half      # reciprocal square root, for IEEE 754 binary16
 
 The first of those prints:
 
@@ -50,48 +51,71 @@ Note      the winner is at the range's edge, so a larger --radius may do better
 
 A report with no note still promises only the best constant in its range. `1 --refine --radius 10` has none, and names 0x7f59 at 0.6590%, but the default radius finds 0x7f6d at 0.5334%.
 
+## The floats
+| `--float` | Exponent bits | Mantissa bits | Bias | Positive normals | Default radius | Winner for a root of 2 |
+|-|-|-|-|-|-|-|
+| `invented` (the default) | 4 | 11 | 8 | 28,672, from 1/128 to just under 128 | 2048 | 0x5f76, at 3.4306% |
+| `half` (IEEE 754 binary16) | 5 | 10 | 15 | 30,720, from 2^-14 to 65,504 | 1024 | 0x59bb, at 3.4502% |
+| `bfloat16` (the top 16 bits of a binary32) | 8 | 7 | 127 | 32,512, from 2^-126 to just under 2^128 | 128 | 0x5f37, at 3.5797% |
+
+Without `--refine`, the winner has just the reported worst error in your own half or bfloat16 code, given unsigned 16-bit arithmetic and subnormals that aren't flushed to zero.
+
+**With `--refine`, your errors may differ.** The Newton step here is worked out in 64 bits, and rounded once. A step that's done wholly in 16 bits rounds after each operation, and may overflow or underflow on the way, so it will have other errors.
+
+When even the winner is 100% or more off, or has an infinite error, the summary ends with:
+
+```text
+Note      the winner is 100% or more off for some input, so don't use it
+```
+
+**A root of 1 always gets that in half and bfloat16.** Their largest normals have reciprocals that are too small to be normal. A constant that suits the other inputs is less than those inputs' bits, so the subtraction wraps to NaN. In half, a good constant is near 0x77a8, but the inputs go up to 0x7bff. A constant of 0x7bff or more avoids the wrap, but it's over a doubling too large, so most of its guesses are more than twice the reciprocal. The best of them is 124.8535% off. The invented float's bias of 8 avoids this.
+
+Other searches can get the note too, such as `300 --float bfloat16 --refine --radius 0`, whose Newton step overshoots.
+
 ## How it works
-- **The float** (src/float16.stet) has a sign, 4 exponent bits with a bias of 8, and 11 mantissa bits. Its 28,672 positive normals run from 1/128 to just under 128. Subnormals, infinity and NaN are as in IEEE 754.
-- **The trick** (src/trick.stet) subtracts in 16 bits. With `--refine`, a Newton step follows. That's `y + y * (1 - x * y^n) / n`, worked out in 64-bit floats and then rounded to the invented float. The accurate root is a 64-bit `pow`.
-- **The search** (src/search.stet) goes through the range from coarse to fine, and drops a constant as soon as one input's error exceeds the best so far. It first tries the inputs that dropped earlier ones. An input that drops a constant for too small or too large a guess also drops every constant beyond it (src/survivors.stet), so only a few dozen are tried one by one.
+- **The floats** (src/float16.stet) are rows of one table, and the same code serves all three. Each has a sign, and its subnormals, infinities and NaNs are as in IEEE 754.
+- **The trick** (src/trick.stet) subtracts in 16 bits. With `--refine`, a Newton step follows. That's `y + y * (1 - x * y^n) / n`, worked out in 64-bit floats and then rounded to the chosen float. The accurate root is a 64-bit `pow`.
+- **The search** (src/search.stet) goes through the range from coarse to fine, and drops a constant as soon as one input's error exceeds the best so far. It first tries the inputs that dropped earlier ones. An input that drops a constant for too small or too large a guess also drops every constant beyond it (src/survivors.stet), so only a few dozen are tried one by one. That needs a best error under 100%, and until there's one, each constant is tried by itself.
 - **A full score** (src/scorer.stet) covers every positive normal without visiting each. It cuts them into pieces whose ends bound their errors (src/bounds.stet), and bisects only those that might hold the worst. The bounds use a quick root (src/scales.stet), but an error that's reported, or that drops a constant, is always measured against the accurate one.
 - **The balls** (src/ball.stet) are lit by a lamp whose light falls off as the reciprocal nth root of the squared distance, worked out by the trick. A constant that's too small dims the tiles, and the spots that they throw on the wall. A tile whose light is infinite, NaN or negative is drawn as `?`, and so are its spots. Any other light has a shade, however bright it is. The balls' geometry is worked out at build time.
 
 ## Speed
-A survey of roots 1 to 100, with and without `--refine`, at the default radius and over all 65,536 constants, is 400 runs. They take about 0.1 s in all, and over half of that is starting the processes. A run needs about 340 KB. The slowest that we've timed, about 3 ms, has a root above 2^46, where no bound can tell the inputs apart and each is measured.
+In the invented float, a survey of roots 1 to 100, with and without `--refine`, at the default radius and over all 65,536 constants, is 400 runs. They take about 0.1 s in all, and over half of that is starting the processes. A run needs about 340 KB. The slowest that we've timed, about 3 ms, has a root above 2^46, where no bound can tell the inputs apart and each is measured.
 
 ## What's proved
 An error here is one that's worked out in 64-bit floats, before it's rounded for printing. Where two inputs' errors are within about 10^-15, that arithmetic's rounding decides which is named. NOTES.md has the cases where that shows.
 
-For every root and every range, with or without `--refine`:
+**The proofs are the same for `invented`, `half` and `bfloat16`.** Each claim below is proved for all three, and where a test covers them differently, that's said.
+
+For every float, every root and every range, with or without `--refine`:
 - The search ends, and doesn't panic unless it runs out of stack.
 - Its list of fully scored constants has just those that the scorer scored in full, each once, and all are in the range. The winner and the poorest are on it, with its least and its greatest reported error.
-- No error is overstated: the input that's named has at least that much. When the scorer drops a constant, some input's error really does exceed the limit.
+- No error is overstated: the input that's named is a positive normal, and has at least that much. When the scorer drops a constant, some positive normal's error really does exceed the limit.
 - The summary and the balls are made from one search's findings. The picture begins with two balls side by side, the winner's on the left and the poorest's on the right. The same code draws both, and lights each tile by the trick's answer with that ball's constant.
 - In either ball, the symbols for a tile and for its spots are `?` exactly when that tile's light is infinite, NaN or negative. Which cells show which tile is only tested.
-- The summary ends with the note exactly when the winner is the lowest or the highest constant of the range that was searched. That the `Range` and `Winner` lines print those constants is only tested.
+- The summary's last line says not to use the winner exactly when its error is 100% or more, or infinite. Apart from that line, the summary ends with the note about the edge exactly when the winner is the lowest or the highest constant of the range that was searched. That the `Range` and `Winner` lines print those constants and that error is only tested.
 - A range has just the 16-bit constants that are within the radius of its center.
 
 ### Proved from three premises
-The prover can't follow `pow`, `exp2` or `powi`. So these are proved for any root where the premises below hold, and **the premises are only tested**:
+The prover can't follow `pow`, `exp2` or `powi`. So these are proved for any float and root where the premises below hold, and **the premises are only tested**:
 - Each fully scored constant's error is its true maximum over all positive normals, and the named input is the lowest that has it. A winner with a finite error gives no NaN or infinity for any of them. These need premises 1 and 2, except for a root above 2^46, where they need nothing.
 - Every constant in the range has an input with at least the winner's reported error, and every lower constant has one with more. So with the rule above, the winner is the one that a full trial would pick. This needs the first half of premise 1, and with `--refine` also premise 3.
 
 That covers the search's order, the bisections, where the pieces are cut, the bounds between two inputs that share a guess, and the dropping of many constants at once. The lemmas are in src/lemmas.
 
-| Premise | Where it's tested |
+| Premise | Where it's tested, in each of the three floats |
 |-|-|
-| 1. `Scales.fit`: accurate and quick roots are between 0.007 and 129, and the quick root is within its tolerance. | test/scales.stet tries every input, for every root up to 30,720, and for larger ones about 1% apart. |
+| 1. `Scales.fit`: accurate and quick roots are between 10^-39 and 10^39, and the quick root is within its tolerance. | test/scales.stet tries every input, for every root up to 30,720 in the invented float, 31,744 in half and 32,640 in bfloat16, and for larger ones about 1% apart. |
 | 2. `Curve.runs_are_bounded`: the ends of a piece, or of a part of one, bound the errors in it. | The audit, on every input of each constant that it tries. It tests the least bound that any part could have, and takes for granted that a wider part's is no lower. |
 | 3. `step_keeps_sides`: after the Newton step, a guess that's beyond too small or too large a one is no better, or is at least 100% off. For an odd root, a negative guess is always that far off. | The audit, on every pair of guesses for each input that it tries. |
 
 ## What's only tested
-- **The audit,** test/audit.stet, also compares scores with a scan of every input. In full, it tries all 65,536 constants on all inputs, and checks the search's winner at every radius. The gate runs it in full for the default trick, and on one in 251 constants and inputs for 21 roots, with and without the step. slow/audit.sh runs it in full for 20 roots, including 1 to 12. To audit another root, run `stet build test/audit.stet -o tmp/audit` and then `tmp/audit ROOT`.
-- Scores, winners and the list of fully scored constants are compared with src/plain.tests, which takes no bounds, for chosen and generated roots and constants.
-- **What an error means.** The claims measure it with the program's own float, trick, accurate root and formula, so that these are right is only tested:
-  - The float: every bit pattern, and the rounding between every pair of positive neighbors.
+- **The audit,** test/audit.stet, also compares scores with a scan of every input. In full, it tries all 65,536 constants on all inputs, and checks the search's winner at every radius. The gate runs it in full only for the invented float's default trick. In each float, it also runs it on one in 251 constants and inputs, and 32 more constants near the estimate, for 21 roots (19 in bfloat16), with and without the step. slow/audit.sh runs it in full for 20 roots in each float, including 1 to 12. To audit another root, run `stet build test/audit.stet -o tmp/audit` and then `tmp/audit FLOAT ROOT`.
+- Scores, winners and the list of fully scored constants are compared with src/plain.tests, which takes no bounds, for chosen and generated roots and constants in each float.
+- **What an error means.** The claims measure it with the program's own float, trick, accurate root and formula, so that these are right is only tested, in each float:
+  - The float: every bit pattern, and the rounding between every pair of neighbors. So that half and bfloat16 are the real floats is only tested.
   - The accurate root, which agrees with bisection to 14 digits on every positive normal for six roots, and on generated roots and inputs.
   - The trick, the estimate, the Newton step and the formula for an error.
-- That most constants are dropped.
-- The balls' geometry, which shade a proper light gets, their captions, the options, the rest of the summary's text, and the printing of it all. Generated runs are compared with what the plain search would print, and a few with the whole reports in test/reports. test/oracle.py checks six reports against a search of its own, which uses 30-digit roots and drops nothing. test/survey.sh checks that the survey, and 238 odd runs, match saved checksums, whose scores and winners date from before the search was tuned.
-- That the widest search takes seconds at most, by test/run.sh.
+- That most constants are dropped, and that the winner is never 100% off, both in the invented float.
+- The balls' geometry, which shade a proper light gets, their captions, the options, the rest of the summary's text, and the printing of it all. Generated runs are compared with what the plain search would print, and a few with the whole reports in test/reports. test/oracle.py checks six reports for the invented float, four for half and five for bfloat16 against a search of its own, which uses 30-digit roots, reads the real floats' bits by Python's `struct`, and drops nothing. test/survey.sh checks that the survey, and 238 odd runs, all in the invented float, match saved checksums, whose scores and winners date from before the search was tuned.
+- That the widest search takes seconds at most in each float, by test/run.sh.
