@@ -141,7 +141,11 @@ test "the counts, scores and balls are the plain search's, for any root" (seed: 
     with scenarios {
   set_time_limit(120s)
   (trick, magic) = plain.any_trick_and_magic(seed, each(Float.all))
-  radius = [0, 1, 30, 700, 2048][magic % 5]
+
+  // In half and bfloat16, a reciprocal's constants tie at infinity, and the plain search scans
+  // every input for each. The saved reports have wider searches of those.
+  all_tie = trick.root == 1 and trick.float is not :invented
+  radius = [0, 1, 30, 700, 2048][magic % if all_tie { 3 } else { 5 }]
   refine = if trick.is_refined { "--refine" } else { "" }
   command = "{trick.root} --float {trick.float.name} --radius {radius} {refine}"
   with_tool(() => {
