@@ -165,19 +165,28 @@ fn Audit.check_sides(self, input: u16) {
   }
 }
 
-// Tries every radius, and so every search that a command line can ask for.
+// Tries every radius until the range is full, and so every search that a command line can ask for.
 fn Audit.check_searches(self, scores: [Score]) {
-  var best = scores[@trick.estimate()]
-  for radius in 0..constant_count {
-    range = Range.around(@trick.estimate(), radius)
+  center = @trick.estimate()
+  var best = scores[center], winners = List<Score>()
+  for radius in 0..=Int(max(center, 0xffff - center)) {
+    range = Range.around(center, radius)
     if scores[range.low].error <= best.error { best = scores[range.low] }
     if scores[range.high].error < best.error { best = scores[range.high] }
+    winners.push(best)
+  }
+
+  _ = parallel.filled_by(winners.size, radius => {
+    range = Range.around(center, radius)
     findings = search(@scorer, range)
-    if findings.winner != best { @refute("the winner of {range} isn't {best}") }
+    if findings.winner != winners[radius] {
+      @refute("the winner of {range} isn't {winners[radius]}")
+    }
+
     for score in findings.finishers {
       if score != scores[score.magic] { @refute("{range} has the untrue {score}") }
     }
-  }
+  })
 }
 
 fn Audit.error(self, magic: u16, input: u16) -> F64 {
