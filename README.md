@@ -82,6 +82,8 @@ Other searches can get the note too, such as `300 --float bfloat16 --refine --ra
 ## Speed
 In the invented float, a survey of roots 1 to 100, with and without `--refine`, at the default radius and over all 65,536 constants, is 400 runs. They take about 0.1 s in all, and over half of that is starting the processes. A run needs about 340 KB. The slowest that we've timed, about 3 ms, has a root above 2^46, where no bound can tell the inputs apart and each is measured.
 
+Half takes about as long. bfloat16 has 254 exponents to cut its inputs at, and takes a few times longer. Its slowest that we've timed is `1 --float bfloat16 --refine --radius 65535`, at about 0.2 s.
+
 ## What's proved
 An error here is one that's worked out in 64-bit floats, before it's rounded for printing. Where two inputs' errors are within about 10^-15, that arithmetic's rounding decides which is named. NOTES.md has the cases where that shows.
 
@@ -105,12 +107,12 @@ That covers the search's order, the bisections, where the pieces are cut, the bo
 
 | Premise | Where it's tested, in each of the three floats |
 |-|-|
-| 1. `Scales.fit`: accurate and quick roots are between 10^-39 and 10^39, and the quick root is within its tolerance. | test/scales.stet tries every input, for every root up to 30,720 in the invented float, 31,744 in half and 32,640 in bfloat16, and for larger ones about 1% apart. |
+| 1. `Scales.fit`: accurate and quick roots are between 10^-39 and 10^39, and the quick root is within its tolerance. | test/scales.stet tries every input, for every root up to 30,720 in the invented float, 31,744 in half and 32,640 in bfloat16, and for larger ones about 1% apart. For half and bfloat16, the gate goes 1% apart from 1,024, and slow/audit.sh tries the rest. |
 | 2. `Curve.runs_are_bounded`: the ends of a piece, or of a part of one, bound the errors in it. | The audit, on every input of each constant that it tries. It tests the least bound that any part could have, and takes for granted that a wider part's is no lower. |
 | 3. `step_keeps_sides`: after the Newton step, a guess that's beyond too small or too large a one is no better, or is at least 100% off. For an odd root, a negative guess is always that far off. | The audit, on every pair of guesses for each input that it tries. |
 
 ## What's only tested
-- **The audit,** test/audit.stet, also compares scores with a scan of every input. In full, it tries all 65,536 constants on all inputs, and checks the search's winner at every radius. The gate runs it in full only for the invented float's default trick. In each float, it also runs it on one in 251 constants and inputs, and 32 more constants near the estimate, for 21 roots (19 in bfloat16), with and without the step. slow/audit.sh runs it in full for 20 roots in each float, including 1 to 12. To audit another root, run `stet build test/audit.stet -o tmp/audit` and then `tmp/audit FLOAT ROOT`.
+- **The audit,** test/audit.stet, also compares scores with a scan of every input. In full, it tries all 65,536 constants on all inputs, and checks the search's winner at every radius. In each float, the gate runs it on one in 251 constants and inputs, and 32 more constants near the estimate, for 21 roots (19 in bfloat16), with and without the step. slow/audit.sh runs it in full for 20 roots in each float, including 1 to 12. To audit another root, run `stet build test/audit.stet -o tmp/audit` and then `tmp/audit FLOAT ROOT`.
 - Scores, winners and the list of fully scored constants are compared with src/plain.tests, which takes no bounds, for chosen and generated roots and constants in each float.
 - **What an error means.** The claims measure it with the program's own float, trick, accurate root and formula, so that these are right is only tested, in each float:
   - The float: every bit pattern, and the rounding between every pair of neighbors. So that half and bfloat16 are the real floats is only tested.

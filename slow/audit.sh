@@ -1,6 +1,10 @@
 #!/bin/sh
-# Runs test/audit.stet in full, with and without the Newton step. Start it from the project's top.
+# Runs test/scales.stet in full, and then test/audit.stet, with and without the Newton step. It takes
+# about an hour and a half on four cores. Start it from the project's top.
 set -e
+
+stet build test/scales.stet -o tmp/scales
+tmp/scales all
 
 stet build test/audit.stet -o tmp/audit
 

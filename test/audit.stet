@@ -1,7 +1,6 @@
 // Tries every constant on every input, for the float and each of the roots on the command line.
 // That takes two billion answers for each trick, so it's a program, which is optimized, and not a
-// test. With no arguments, it does that for the default trick, and tries a sample of the constants
-// for many others, in every float.
+// test. With no arguments, it tries a sample of the constants for many tricks, in every float.
 import error
 import parallel
 import /src/bounds { Curve, Run }
@@ -41,7 +40,6 @@ fn main() {
 }
 
 fn check_samples() {
-  Audit.new(Trick { root: 2 }).check_all()
   for float in Float.all {
     for root in sampled_roots(float) {
       for is_refined in [false, true] {

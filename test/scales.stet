@@ -1,5 +1,6 @@
 // Checks `Scales.fit`, which the proofs take as given, on every positive normal of each float. It
-// tries each root until all the inputs are in one run, and then roots about 1% apart.
+// tries each root until all the inputs are in one run, and then roots about 1% apart. For half
+// and bfloat16, it goes to those from 1,024 on, unless it's given the argument `all`.
 import error
 import parallel
 import /src/float16 { Float }
@@ -7,12 +8,15 @@ import /src/scales { Scales }
 import /src/trick { Root, accurate_root }
 
 fn main() {
-  for float in Float.all { check_roots(float) }
+  is_full = Env.args().any(word => word == "all")
+  for float in Float.all {
+    check_roots(float, if is_full or float is :invented { Int(float.last_normal()) } else { 1023 })
+  }
 }
 
-fn check_roots(float: Float) {
+fn check_roots(float: Float, last_single_step: Int) {
   var roots: List<Root> = [1, Int.max_value()], last = 1
-  while last.checked_add(if last <= float.last_normal() { 1 } else { last / 100 }) is some(next) {
+  while last.checked_add(if last <= last_single_step { 1 } else { last / 100 }) is some(next) {
     roots.push(next)
     last = next
   }
