@@ -1,6 +1,6 @@
 #!/bin/sh
 # Runs test/scales.stet in full, and then test/audit.stet, with and without the Newton step. It takes
-# about an hour and a half on four cores. Start it from the project's top.
+# two hours or more on four cores. Start it from the project's top.
 set -e
 
 stet build test/scales.stet -o tmp/scales
