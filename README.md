@@ -112,7 +112,7 @@ That covers the search's order, the bisections, where the pieces are cut, the bo
 | 3. `step_keeps_sides`: after the Newton step, a guess that's beyond too small or too large a one is no better, or is at least 100% off. For an odd root, a negative guess is always that far off. | The audit, on every pair of guesses for each input that it tries. |
 
 ## What's only tested
-- **The audit,** test/audit.stet, also compares scores with a scan of every input. In full, it tries all 65,536 constants on all inputs, and checks the search's winner at every radius. In each float, the gate runs it on one in 251 constants and inputs, and 32 more constants near the estimate, for 21 roots (19 in bfloat16), with and without the step. slow/audit.sh runs it in full for 20 roots in each float, including 1 to 12. To audit another root, run `stet build test/audit.stet -o tmp/audit` and then `tmp/audit FLOAT ROOT`.
+- **The audit,** test/audit.stet, also compares scores with a scan of every input. In full, it tries all 65,536 constants on all inputs, and checks the search's winner at every radius. The gate runs it in full for the default trick, by test/audit_default.stet. In each float, the gate also runs it on one in 251 constants and inputs, and 32 more constants near the estimate, for 21 roots (19 in bfloat16), with and without the step. slow/audit.sh runs it in full for 20 roots in each float, including 1 to 12. To audit another root, run `stet build test/audit.stet -o tmp/audit` and then `tmp/audit FLOAT ROOT`.
 - Scores, winners and the list of fully scored constants are compared with src/plain.tests, which takes no bounds, for chosen and generated roots and constants in each float.
 - **What an error means.** The claims measure it with the program's own float, trick, accurate root and formula, so that these are right is only tested, in each float:
   - The float: every bit pattern, and the rounding between every pair of neighbors. So that half and bfloat16 are the real floats is only tested.

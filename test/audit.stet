@@ -27,7 +27,7 @@ fn sampled_roots(float: Float) -> List<Root> {
   roots
 }
 
-type Audit { trick: Trick, scales: Scales, scorer: Scorer, accurate_roots: List<F64> }
+pub type Audit { trick: Trick, scales: Scales, scorer: Scorer, accurate_roots: List<F64> }
 
 fn main() {
   name = Env.args().first() else return check_samples()
@@ -49,7 +49,7 @@ fn check_samples() {
   }
 }
 
-fn Audit.new(trick: Trick) -> Audit {
+pub fn Audit.new(trick: Trick) -> Audit {
   accurate_roots = List.filled_by(
     trick.float.normal_count(),
     at => accurate_root(trick.float.decode(input_at(trick.float, at)), trick.root),
@@ -63,7 +63,7 @@ fn Audit.new(trick: Trick) -> Audit {
   }
 }
 
-fn Audit.check_all(self) {
+pub fn Audit.check_all(self) {
   scores = parallel.filled_by(constant_count, magic => @check_constant(u16(magic)))
   @check_searches(scores)
   _ = parallel.filled_by(
