@@ -6,8 +6,9 @@ import ./trick { Trick, true_error }
 // Both ends are included.
 pub data Range { low: u16, high: u16 } where low <= high
 
-// `finishers` has every candidate that was fully scored, in the order of scoring.
-pub data Findings { winner: Score, poorest: Score, finishers: List<Score> }
+// `finishers` has every candidate that was fully scored, in the order of scoring. `mine` is the
+// score of the user's own constant, if there is one.
+pub data Findings { winner: Score, poorest: Score, finishers: List<Score>, mine: Score? = none }
 
 // Returns the 16-bit constants that are within the radius of the center.
 pub fn Range.around(center: u16, radius: Int) -> Range {
@@ -61,7 +62,8 @@ spec fn adds_the_full_scores(scores: [Score], earlier: [Score]) -> Bool {
   }
 }
 
-pub fn search(scorer: Scorer, range: Range) -> Findings {
+// `mine` is the user's own constant, which needn't be in the range.
+pub fn search(scorer: Scorer, range: Range, mine: u16? = none) -> Findings {
   // The winner is the one that trying every constant in full would pick.
   // - The premises, here and below, are facts about floats that are only tested.
   claim range.low <= result.winner.magic <= range.high
@@ -78,13 +80,21 @@ pub fn search(scorer: Scorer, range: Range) -> Findings {
 
   // The finishers are the constants that were fully scored, each once.
   claim adds_the_full_scores(result.finishers, []) and has_no_repeats(result.finishers)
-  claim every score in result.finishers { range.low <= score.magic <= range.high }
+  claim every score in result.finishers {
+    range.low <= score.magic <= range.high or mine == score.magic
+  }
 
-  // The winner and the poorest are the best and the worst of them.
+  // The user's constant is always one of them.
+  claim result.mine?.magic == mine
+  claim if result.mine is some(score) { result.finishers.has(score) }
+
+  // The poorest is the worst of them, and the winner is the best, apart from the user's.
   claim result.finishers.has(result.winner) and result.finishers.has(result.poorest)
   claim every score in result.finishers {
-    result.winner.error <= score.error <= result.poorest.error
+    if mine != score.magic { result.winner.error <= score.error }
   }
+
+  claim every score in result.finishers { score.error <= result.poorest.error }
 
   // Nobody is told of a finite error by a winner that gives NaN or infinity for some input.
   claim if scorer.premises_hold() and result.winner.error.is_finite() {
@@ -99,7 +109,7 @@ pub fn search(scorer: Scorer, range: Range) -> Findings {
   claim terminates
   claim never panics except ["deep recursion"]
 
-  :scored(first) = scorer.score(range.low, F64.infinity()) else panic("no error exceeds infinity")
+  first = full_score(scorer, range.low)
   var contest = Contest.new(scorer.trick, first)
 
   // It goes from the range's low end in long strides, and then fills the gaps with shorter and
@@ -113,7 +123,35 @@ pub fn search(scorer: Scorer, range: Range) -> Findings {
   }
 
   // Only the first candidate had no best to keep up with, so no finisher is poorer.
-  Findings { winner: contest.winner, poorest: first, finishers: take contest.finishers }
+  var findings = Findings {
+    winner: contest.winner,
+    poorest: first,
+    finishers: take contest.finishers,
+  }
+
+  // The user's constant comes after the contest, so it plays no part in dropping the others.
+  if mine is some(magic) { findings.add_mine(scorer, magic) }
+  findings
+}
+
+// Scores the constant in full, unless that's been done.
+fn Findings.add_mine(edit self, scorer: Scorer, magic: u16) {
+  if @finishers.first_where(finisher => finisher.magic == magic) is some(finisher) {
+    @mine = finisher
+    return
+  }
+
+  score = full_score(scorer, magic)
+  @mine = score
+  @finishers.push(score)
+  if score.error > @poorest.error or (score.error == @poorest.error and magic < @poorest.magic) {
+    @poorest = score
+  }
+}
+
+fn full_score(scorer: Scorer, magic: u16) -> Score {
+  :scored(score) = scorer.score(magic, F64.infinity()) else panic("no error exceeds infinity")
+  score
 }
 
 // A level has the constants that are an odd multiple of 2^level above the low end. This returns

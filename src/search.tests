@@ -65,6 +65,44 @@ test "in half and bfloat16, a reciprocal's winner is the first constant that doe
   expect_plain_findings(trick, Range.around(winner.magic, 20))
 }
 
+// The search should be as it is without my constant, and then have that once, with its true score.
+fn expect_mine_is_added(trick: Trick, range: Range, magic: u16) {
+  scorer = Scorer.new(trick)
+  (without, findings) = (search(scorer, range), search(scorer, range, magic))
+  score = plain.score(trick, magic)
+  expect without.mine is none and findings.mine == score
+  expect findings.winner == without.winner
+  expect findings.finishers
+    == if without.finishers.has(score) { without.finishers } else { without.finishers + [score] }
+
+  expect findings.poorest == findings.finishers.sorted_by(found => (-found.error, found.magic))[0]
+}
+
+test "my constant is fully scored once, wherever it is, and drops no other" {
+  trick = Trick { root: 2, is_refined: each(false, true), float: each(Float.all) }
+  range = Range.around(trick.estimate(), 4)
+  magic = each(u16(0), 0xffff, range.low - 1, range.low, range.low + 1, range.high, range.high + 1)
+  expect_mine_is_added(trick, range, magic)
+}
+
+test "my constant is added in that way for any root and range" (seed: u64, radius: u8) {
+  set_time_limit(120s)
+  (trick, magic) = plain.any_trick_and_magic(seed, each(Float.all))
+  expect_mine_is_added(trick, Range.around(trick.estimate(), radius), magic)
+}
+
+test "a better constant of mine, from outside the range, doesn't win" {
+  findings = search(Scorer.new(Trick { root: 2 }), Range.around(0x5f7c, 2), 0x5f76)
+  expect findings.winner.magic == 0x5f7a
+  expect findings.mine is some(score) and score.error < findings.winner.error
+}
+
+test "if my constant ties with the poorest, the lower of them is the poorest" {
+  (mine, poorest) = each((u16(0x8fff), u16(0x8fff)), (0x9009, 0x9000))
+  findings = search(Scorer.new(Trick { root: 2 }), Range { low: 0x9000, high: 0x9008 }, mine)
+  expect findings.mine?.error == F64.infinity() and findings.poorest.magic == poorest
+}
+
 expect plain.coarse_to_fine(10, 18) == [10, 18, 14, 12, 16, 11, 13, 15, 17]
 
 test "each level has the constants that the plain order has there" (low: u16, level: u8) {
