@@ -35,7 +35,7 @@
 - The note about the range's edge comes once, right after the `Poorest` line, also at a radius of 0, and whether or not a wider search would do better. The range doesn't grow, and the exit code stays 0.
 - The note that says not to use the winner comes last before the blank line. The balls are still drawn, and the exit code stays 0. A winner just under 100% doesn't get it, even if that prints as 100.0000%.
 - The search begins at the range's low end, with no best to keep up with, so that constant is the poorest that's fully scored, unless mine is worse. If those two tie, the lower is the poorest.
-- `--mine` takes `0x` and one to four hex digits. The digits may be in either case, but `0X` is refused. If it's given twice, the last counts.
+- `--mine` takes `0x` and one to four hex digits. The digits may be in either case, but `0X` is refused. If it's given twice, the last counts, and the earlier value isn't checked, as with `--radius` and `--float`.
 - The `Yours` line comes right after the `Winner` line, even if it names the same constant. If my constant is outside the range, it's one more constant tried, and it's never the winner, even if its error is less. Both notes are about the winner alone.
 - The range stops at 0x0000 and 0xffff, however large the radius. A root or a radius of 2^63 or more is refused.
 - The subtraction wraps, so a constant far from the estimate can give a negative number, infinity or NaN. The last two count as an infinite error. The default range's poorest for a root of 1 is such a constant.

@@ -8,6 +8,23 @@ import ./trick { Root, Trick }
 
 type Radius = Int where it >= 0, "must be 0 or more"
 
+// A constant as the command line spells it, which is `0x` and one to four hex digits.
+data Hex { magic: u16 }
+
+Hex is Shown {
+  fn text(self) -> Text { "0x{@magic.hex(4)}" }
+}
+
+Hex is FromText {
+  misfit = "must be 0x and one to four hex digits"
+
+  fn read(text: Str) -> Hex? {
+    digits = try text.strip_prefix("0x")
+    if digits.size > 4 { return none }
+    Hex { magic: u16(try digits.parse_digits(16)) }
+  }
+}
+
 // Searches for the magic constant that best approximates x^(-1/ROOT) in a 16-bit float,
 // and lights two disco balls with the best and the poorest that it scored.
 data Options {
@@ -15,21 +32,26 @@ data Options {
   float: Float = :invented,  // the float to work in
   radius: Radius?,           // try the constants within N of the estimate (one doubling by default)
   refine: Bool,              // follow each guess with one step of Newton's method
+  mine: Hex?,                // also score this constant of your own, such as 0x5a00
 }
 
-Options is cli.Cli { root as "ROOT", float as "--float NAME" }
+Options is cli.Cli {
+  root as "ROOT", float as "--float NAME", mine as "--mine HEX"
+}
 
 fn main() -> u8 {
   // The summary and the balls are both of the one search's findings, for the trick that it tried.
   claim search.search.calls.size <= 1
   claim before report.summary(shown_trick, shown_range, shown) {
-    any search(scorer, searched) returned found {
+    any search(scorer, searched, _) returned found {
       scorer.trick == shown_trick and searched == shown_range and identical(found, shown)
     }
   }
 
   claim before report.balls(shown_trick, shown) {
-    any search(scorer, _) returned found { scorer.trick == shown_trick and identical(found, shown) }
+    any search(scorer, _, _) returned found {
+      scorer.trick == shown_trick and identical(found, shown)
+    }
   }
 
   options = usual_options(Env.args())
@@ -37,7 +59,7 @@ fn main() -> u8 {
 
   trick = Trick { root: options.root, is_refined: options.refine, float: options.float }
   range = Range.around(trick.estimate(), options.radius else trick.float.octave())
-  findings = search(Scorer.new(trick), range)
+  findings = search(Scorer.new(trick), range, options.mine?.magic)
   Console.print(report.summary(trick, range, findings))
   Console.print("")
   Stdout.write(report.balls(trick, findings).bytes())
@@ -47,7 +69,7 @@ fn main() -> u8 {
 // Reads a valid command line that's spelled in the usual way, and returns none for any other. The
 // general parser takes about as long as a search does, so it's kept for help, errors and the rest.
 fn usual_options(words: [Setting]) -> Options? {
-  var options = Options { radius: none, refine: false }, has_root = false, at = 0
+  var options = Options { radius: none, refine: false, mine: none }, has_root = false, at = 0
   while at < words.size {
     if words[at] == "--refine" {
       options.refine = true
@@ -58,6 +80,9 @@ fn usual_options(words: [Setting]) -> Options? {
     } else if words[at] == "--float" {
       at += 1
       options.float = try Float.from_name(try words.get(at))
+    } else if words[at] == "--mine" {
+      at += 1
+      options.mine = try Hex.read(try words.get(at))
     } else if not has_root {
       options.root = try Root.of(try words[at].parse_digits(10))
       has_root = true

@@ -99,6 +99,75 @@ test "an unknown float is refused with a list of the three, which the help has t
   })
 }
 
+test "my constant gets a line, and is counted once, inside the range or outside" with scenarios {
+  command = each(
+    "--float half --mine 0x5a00",
+    "--mine 0x5F80 2 --refine",
+    "1 --radius 5 --mine 0x7f50",
+    "1 --radius 100 --mine 0x7fc0",
+  )
+
+  with_tool(() => expect_saved_report(command))
+}
+
+test "my constant isn't counted again if it's the winner or the poorest" with scenarios {
+  command = each("2 --float bfloat16 --mine 0x5f37", "--mine 0x577c")
+  with_tool(() => expect_saved_report(command))
+}
+
+test "if my constant is the worst, it's the poorest, and lights the right ball" with scenarios {
+  (trick, magic) = (Trick { root: 2 }, each(u16(0), 0x5000, 0x677c, 0xffff))
+  score = plain_score_line(trick.float, plain.score(trick, magic))
+  with_tool(() => {
+    output = run_command("--mine 0x{magic.hex(1)}").stdout
+    expect output.contains("\nYours     {score}\nPoorest   {score}\n\n")
+    expect output.ends_with("poorest 0x{magic.hex(4)}\n")
+    expect printed_ball(output, ball.width + 1)
+      == plain.rows(Ball.new(trick.float, input => trick.apply(magic, input)))
+  })
+}
+
+test "if I give two constants, the last counts" with scenarios {
+  command = each("--mine 0x1 --mine 0x5a00", "--mine=0x1 --mine=0x5A00", "--mine 0x --mine 0x5a00")
+  with_tool(() => { expect run_command(command) == run_command("--mine 0x5a00") })
+}
+
+test "my constant has to be 0x and one to four hex digits" with scenarios {
+  value = each(
+    "5f37",
+    "0x10000",
+    "0x00001",
+    "0x",
+    "0X5f37",
+    "0x5g",
+    "0x+1",
+    "0x-1",
+    "-0x1",
+    "0x1_0",
+    "0x0x1",
+    "0xé",
+    "",
+    "--refine",
+    "0x1 --mine 0x",
+  )
+
+  with_tool(() => {
+    result = run_command("--mine {value}")
+    expect result.exit_code == 2 and result.stdout == "" and result.stderr.contains("--mine")
+  })
+}
+
+test "every 16-bit constant can be given, in either case, with or without leading zeros" {
+  for magic in u16(0)..=0xffff {
+    expect Hex.read("0x{magic.hex(1)}") == Hex { magic }
+    expect Hex.read("0x{magic.hex(4).upper_ascii()}") == Hex { magic }
+  }
+}
+
+test "the help lists --mine" with scenarios {
+  with_tool(() => { expect run_command("--help").stdout.contains("--mine HEX") })
+}
+
 fn plain_score_line(float: Float, score: Score) -> Text {
   error = if score.error.is_finite() { "{(score.error * 100.0).to_fixed(4)}%" } else { "infinite" }
   "0x{score.magic.hex(4)}, worst error {error} at x = {float.decode(score.worst_input)}"
@@ -182,6 +251,7 @@ test "a root has to be a whole number from 1 up" with scenarios {
 const sample_words: List<Setting> = [
   "--refine", "--radius", "--radius=5", "--", "0", "7", "007", "+7", "-7", "1_0", "", "x",
   "--float", "half", "bfloat16", "Half", "9223372036854775807", "9223372036854775808",
+  "--mine", "0x5a00",
 ]
 
 test "the quick reader agrees with the general parser on every short line that it accepts" {
@@ -197,8 +267,8 @@ test "the quick reader agrees with the general parser on every short line that i
   }
 }
 
-expect usual_options(["3", "--refine", "--radius", "9", "--float", "half"])
-  == Options { root: 3, float: :half, radius: 9, refine: true }
+expect usual_options(["3", "--refine", "--radius", "9", "--float", "half", "--mine", "0xA"])
+  == Options { root: 3, float: :half, radius: 9, refine: true, mine: Hex { magic: 10 } }
 
 test "other spellings still work, through the general parser" with scenarios {
   with_tool(() => {

@@ -32,9 +32,10 @@ pub fn summary(trick: Trick, range: Range, findings: Findings) -> Text {
   float = trick.float
   (name, colon) = if float is :invented { ("", "") } else { (float.name, ": ") }
   (exponent, mantissa, bias) = (float.exponent_bits(), float.mantissa_bits, float.bias)
-  tried = range.size().with_noun("constant")
+  tried_count = findings.tried_count(range)
+  tried = tried_count.with_noun("constant")
   finished = findings.finishers.size.with_commas()
-  dropped = (range.size() - findings.finishers.size).with_commas()
+  dropped = (tried_count - findings.finishers.size).with_commas()
   var text = ""
   text.reserve(usual_summary_size)
   text.add("""
@@ -46,6 +47,7 @@ pub fn summary(trick: Trick, range: Range, findings: Findings) -> Text {
     """)
 
   add_score(edit text, "Winner ", float, findings.winner)
+  if findings.mine is some(score) { add_score(edit text, "Yours  ", float, score) }
   add_score(edit text, "Poorest", float, findings.poorest)
 
   // It ends in a number so far, so it can't end with a note by chance.

@@ -23,6 +23,12 @@ pub fn Range.around(center: u16, radius: Int) -> Range {
 
 pub fn Range.size(self) -> Int { Int(@high - @low) + 1 }
 
+// Counts the range's constants, and the user's if it's outside the range.
+pub fn Findings.tried_count(self, range: Range) -> Int {
+  is_outside = @mine is some(score) and not (range.low <= score.magic <= range.high)
+  range.size() + Int(is_outside)
+}
+
 // Some input shows that the rival is worse than the winner, or else no better and no lower.
 spec fn cannot_beat(trick: Trick, rival: u16, winner: Score) -> Bool {
   opaque
