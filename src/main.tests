@@ -174,23 +174,32 @@ fn plain_score_line(float: Float, score: Score) -> Text {
 }
 
 // Returns what the program should print, from the range on, by way of the plain search.
-fn plain_lines(trick: Trick, radius: Int) -> List<Text> {
+fn plain_lines(trick: Trick, radius: Int, mine: u16? = none) -> List<Text> {
   center = trick.estimate()
   (low, high) = (max(center - radius, 0), min(center + radius, 0xffff))
-  finishers = plain.finishers(trick, u16(low), u16(high))
+  var finishers = plain.finishers(trick, u16(low), u16(high))
   winner = finishers.sorted_by(score => (score.error, score.magic))[0]
+  var candidates = Set.of(plain.coarse_to_fine(u16(low), u16(high))), yours = List<Text>()
+  if mine is some(magic) {
+    score = plain.score(trick, magic)
+    candidates.add(magic)
+    finishers.push_unique(score)
+    yours.push("Yours     {plain_score_line(trick.float, score)}")
+  }
+
   poorest = finishers.sorted_by(score => (-score.error, score.magic))[0]
-  tried = (high - low + 1).with_noun("constant")
-  dropped = (high - low + 1 - finishers.size).with_commas()
+  tried = candidates.size.with_noun("constant")
+  dropped = (candidates.size - finishers.size).with_commas()
   left = plain.rows(Ball.new(trick.float, input => trick.apply(winner.magic, input)))
   right = plain.rows(Ball.new(trick.float, input => trick.apply(poorest.magic, input)))
   var summary: List<Text> = [
     "Range     0x{low.hex(4)} to 0x{high.hex(4)}, around the estimate 0x{center.hex(4)}",
     "Tried     {tried}: {finishers.size.with_commas()} fully scored, {dropped} dropped",
     "Winner    {plain_score_line(trick.float, winner)}",
-    "Poorest   {plain_score_line(trick.float, poorest)}",
   ]
 
+  summary.append(yours)
+  summary.push("Poorest   {plain_score_line(trick.float, poorest)}")
   if not (low < winner.magic < high) {
     summary.push("Note      the winner is at the range's edge, so a larger --radius may do better")
   }
@@ -220,6 +229,18 @@ test "the counts, scores and balls are the plain search's, for any root" (seed: 
   with_tool(() => {
     lines = run_command(command).stdout.lines().map(line => Text(line))
     expect lines[3..] == plain_lines(trick, radius)
+  })
+}
+
+test "they're the plain search's with any constant of mine, too" (seed: u64) with scenarios {
+  set_time_limit(120s)
+  (trick, magic) = plain.any_trick_and_magic(seed, each(Float.all))
+  radius = [0, 1, 8, 30][seed % 4]
+  refine = if trick.is_refined { "--refine" } else { "" }
+  command = "{trick.root} --float {trick.float.name} --radius {radius} {refine}"
+  with_tool(() => {
+    lines = run_command("--mine 0x{magic.hex(1)} {command}").stdout.lines().map(line => Text(line))
+    expect lines[3..] == plain_lines(trick, radius, magic)
   })
 }
 

@@ -64,9 +64,11 @@ HALF = Float("half", half_value, 2**-14, 2**16)
 BFLOAT16 = Float("bfloat16", bfloat16_value, 2**-126, 2**128)
 
 
-def check(layout, root, radius, is_refined=False):
+def check(layout, root, radius, is_refined=False, mine=None):
     arguments = [str(root), "--float", layout.name, "--radius", str(radius)]
     arguments += ["--refine"] * is_refined
+    if mine is not None:
+        arguments += ["--mine", hex(mine)]
     output = subprocess.check_output([os.environ["PROGRAM"], *arguments], text=True)
     low, high = (int(end, 16) for end in re.search(r"Range +(\w+) to (\w+)", output).groups())
     assert high - low == 2 * radius, output
@@ -91,7 +93,9 @@ def check(layout, root, radius, is_refined=False):
         assert error == percent(abs(ratios(magic)[position] - 1)), output
 
     assert reported["Winner"] == min(range(low, high + 1), key=worst_error), output
-    assert low <= reported["Poorest"] <= high, output
+    assert reported.get("Yours") == mine, output
+    assert low <= reported["Poorest"] <= high or reported["Poorest"] == mine, output
+    assert worst_error(reported["Poorest"]) == max(map(worst_error, reported.values())), output
     assert ("don't use it" in output) == (worst_error(reported["Winner"]) >= 1), output
 
 
@@ -110,3 +114,9 @@ check(BFLOAT16, 2, 128)
 check(BFLOAT16, 1000, 20)
 check(BFLOAT16, 3, 10, is_refined=True)
 check(BFLOAT16, 300, 1, is_refined=True)  # The step makes these over 100% off.
+check(INVENTED, 2, 5, is_refined=True, mine=0x5F80)
+check(INVENTED, 3, 5, mine=0xD4E0)  # Its guesses are negative.
+check(HALF, 2, 5, mine=0x5A00)
+check(HALF, 1, 5, mine=0x7BFF)  # It alone doesn't wrap.
+check(BFLOAT16, 2, 5, mine=0x6000)
+check(BFLOAT16, 2, 5, mine=0)

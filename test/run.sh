@@ -18,6 +18,9 @@ for float in invented half bfloat16; do
     for refine in "" --refine; do
       timeout 5 "$PROGRAM" $root --float $float --radius $largest $refine > out
       grep -q '^Tried     65,536 constants' out
+      timeout 5 "$PROGRAM" $root --float $float --radius $largest $refine --mine 0xffff > out
+      grep -q '^Tried     65,536 constants' out
+      grep -q '^Yours     0xffff' out
     done
   done
 done
