@@ -1,4 +1,6 @@
 // The search for the constant with the least worst-case error.
+part lemmas/search
+
 import ./scorer { Score, Scorer, is_true_score }
 import ./survivors { Side, Survivors, Suspect }
 import ./trick { Trick, true_error }
@@ -23,8 +25,21 @@ pub fn Range.around(center: u16, radius: Int) -> Range {
 
 pub fn Range.size(self) -> Int { Int(@high - @low) + 1 }
 
+spec fn is_tried(range: Range, mine: u16?, magic: Int) -> Bool {
+  range.low <= magic <= range.high or (mine is some(own) and own == magic)
+}
+
+spec fn count_tried_below(range: Range, mine: u16?, end: Int) -> Int {
+  if end <= 0 { return 0 }
+  count_tried_below(range, mine, end - 1) + Int(is_tried(range, mine, end - 1))
+}
+
 // Counts the range's constants, and the user's if it's outside the range.
 pub fn Findings.tried_count(self, range: Range) -> Int {
+  // Each constant that was tried is counted once.
+  claim result == count_tried_below(range, @mine?.magic, 0x10000)
+
+  proof tried_are_counted(range, @mine?.magic, 0x10000)
   is_outside = @mine is some(score) and not (range.low <= score.magic <= range.high)
   range.size() + Int(is_outside)
 }
@@ -86,13 +101,21 @@ pub fn search(scorer: Scorer, range: Range, mine: u16? = none) -> Findings {
 
   // The finishers are the constants that were fully scored, each once.
   claim adds_the_full_scores(result.finishers, []) and has_no_repeats(result.finishers)
-  claim every score in result.finishers {
-    range.low <= score.magic <= range.high or mine == score.magic
-  }
+  claim every score in result.finishers { is_tried(range, mine, score.magic) }
 
   // The user's constant is always one of them.
   claim result.mine?.magic == mine
   claim if result.mine is some(score) { result.finishers.has(score) }
+
+  // No more are fully scored than were tried, so the count of the dropped is never negative.
+  claim result.finishers.size <= result.tried_count(range)
+
+  // Nobody is shown that their own constant, from inside the range, beats the winner.
+  claim if scorer.premises_hold() and survivors.premises_hold(scorer.trick) {
+    if result.mine is some(score) and range.low <= score.magic <= range.high {
+      result.winner.error <= score.error
+    }
+  }
 
   // The poorest is the worst of them, and the winner is the best, apart from the user's.
   claim result.finishers.has(result.winner) and result.finishers.has(result.poorest)
@@ -137,6 +160,7 @@ pub fn search(scorer: Scorer, range: Range, mine: u16? = none) -> Findings {
 
   // The user's constant comes after the contest, so it plays no part in dropping the others.
   if mine is some(magic) { findings.add_mine(scorer, magic) }
+  proof finishers_were_tried(findings, range)
   findings
 }
 
