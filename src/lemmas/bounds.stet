@@ -73,6 +73,8 @@ proof fn answers_move_one_way(curve: Curve, run: Run, low: u16, input: u16, high
 
   // Each answer is its step, rounded.
   prove identical(curve.answer(run, low), curve.trick.float.decode(curve.trick.float.encode(first)))
+
+  // So is the one between the ends.
   prove identical(
     curve.answer(run, input),
     curve.trick.float.decode(curve.trick.float.encode(middle)),

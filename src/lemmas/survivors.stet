@@ -50,6 +50,8 @@ proof fn wild_guess_is_wholly_wrong(trick: Trick, magic: u16, input: u16) {
   if not trick.float.decode(guess).is_finite() {
     y = trick.float.decode(guess)
     step = unrounded_step(y, y.powi(trick.root), trick.float.decode(input), trick.root)
+
+    // The Newton step can't make a number of NaN or infinity.
     step_keeps_nonsense(y, y.powi(trick.root), trick.float.decode(input), trick.root)
     prove not trick.float.decode(trick.float.encode(step)).is_finite()
     prove not trick.float.decode(trick.apply(magic, input)).is_finite()
