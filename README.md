@@ -7,6 +7,7 @@ Read as an integer, a float's bits are roughly its logarithm, so `magic - bits(x
     tmp/main 3 --refine        # reciprocal cube root, with one Newton step after the guess
     tmp/main 5 --radius 65535  # try every 16-bit constant, not just those within 2048 of the estimate
     tmp/main --float half      # reciprocal square root, for IEEE 754 binary16
+    tmp/main --mine 0x5f80     # also score a constant of your own
 
 The first of those prints:
 
@@ -51,6 +52,19 @@ Note      the winner is at the range's edge, so a larger --radius may do better
 
 A report with no note still promises only the best constant in its range. `1 --refine --radius 10` has none, and names 0x7f59 at 0.6590%, but the default radius finds 0x7f6d at 0.5334%.
 
+## Scoring your own constant
+`--mine` takes any 16-bit constant, as `0x` and one to four hex digits, and scores it in full for the same root, float and step as the others. The summary of `tmp/main --float half --mine 0x5a00` ends with:
+
+```text
+Range     0x55be to 0x5dbe, around the estimate 0x59be
+Tried     2,049 constants: 6 fully scored, 2,043 dropped
+Winner    0x59bb, worst error 3.4502% at x = 0.00015723705291748047
+Yours     0x5a00, worst error 8.9061% at x = 0.0001627206802368164
+Poorest   0x55be, worst error 51.6382% at x = 0.00022840499877929688
+```
+
+Yours is counted once, as fully scored, and if it's outside the range, it's one more constant tried. It doesn't move the range or change the winner, so one from outside the range may have less error than the winner. If it's the worst that was fully scored, it's also the poorest, and lights the right ball.
+
 ## The floats
 | `--float` | Exponent bits | Mantissa bits | Bias | Positive normals | Default radius | Winner for a root of 2 |
 |-|-|-|-|-|-|-|
@@ -75,7 +89,7 @@ Other searches can get the note too, such as `300 --float bfloat16 --refine --ra
 ## How it works
 - **The floats** (src/float16.stet) are rows of one table, and the same code serves all three. Each has a sign, and its subnormals, infinities and NaNs are as in IEEE 754.
 - **The trick** (src/trick.stet) subtracts in 16 bits. With `--refine`, a Newton step follows. That's `y + y * (1 - x * y^n) / n`, worked out in 64-bit floats and then rounded to the chosen float. The accurate root is a 64-bit `pow`.
-- **The search** (src/search.stet) goes through the range from coarse to fine, and drops a constant as soon as one input's error exceeds the best so far. It first tries the inputs that dropped earlier ones. An input that drops a constant for too small or too large a guess also drops every constant beyond it (src/survivors.stet), so only a few dozen are tried one by one. That needs a best error under 100%, and until there's one, each constant is tried by itself.
+- **The search** (src/search.stet) goes through the range from coarse to fine, and drops a constant as soon as one input's error exceeds the best so far. It first tries the inputs that dropped earlier ones. An input that drops a constant for too small or too large a guess also drops every constant beyond it (src/survivors.stet), so only a few dozen are tried one by one. That needs a best error under 100%, and until there's one, each constant is tried by itself. Your own constant is scored afterward, unless the search has already scored it in full.
 - **A full score** (src/scorer.stet) covers every positive normal without visiting each. It cuts them into pieces whose ends bound their errors (src/bounds.stet), and bisects only those that might hold the worst. The bounds use a quick root (src/scales.stet), but an error that's reported, or that drops a constant, is always measured against the accurate one.
 - **The balls** (src/ball.stet) are lit by a lamp whose light falls off as the reciprocal nth root of the squared distance, worked out by the trick. A constant that's too small dims the tiles, and the spots that they throw on the wall. A tile whose light is infinite, NaN or negative is drawn as `?`, and so are its spots. Any other light has a shade, however bright it is. The balls' geometry is worked out at build time.
 
@@ -89,9 +103,10 @@ An error here is one that's worked out in 64-bit floats, before it's rounded for
 
 **The proofs are the same for `invented`, `half` and `bfloat16`.** Each claim below is proved for all three, and where a test covers them differently, that's said.
 
-For every float, every root and every range, with or without `--refine`:
+For every float, every root and every range, with or without `--refine` and `--mine`:
 - The search ends, and doesn't panic unless it runs out of stack.
-- Its list of fully scored constants has just those that the scorer scored in full, each once, and all are in the range. The winner and the poorest are on it, with its least and its greatest reported error.
+- Its list of fully scored constants has just those that the scorer scored in full, each once. Yours is always on it, and all the others are in the range. The winner and the poorest are on it too. The poorest has its greatest reported error, and none but yours has less than the winner.
+- The count of those tried has each constant that's in the range or is yours, once, and is never less than the count of those fully scored. The rest are counted as dropped. That the `Tried` line prints those counts is only tested.
 - No error is overstated: the input that's named is a positive normal, and has at least that much. When the scorer drops a constant, some positive normal's error really does exceed the limit.
 - The summary and the balls are made from one search's findings. The picture begins with two balls side by side, the winner's on the left and the poorest's on the right. The same code draws both, and lights each tile by the trick's answer with that ball's constant.
 - In either ball, the symbols for a tile and for its spots are `?` exactly when that tile's light is infinite, NaN or negative. Which cells show which tile is only tested.
@@ -100,8 +115,9 @@ For every float, every root and every range, with or without `--refine`:
 
 ### Proved from three premises
 The prover can't follow `pow`, `exp2` or `powi`. So these are proved for any float and root where the premises below hold, and **the premises are only tested**:
-- Each fully scored constant's error is its true maximum over all positive normals, and the named input is the lowest that has it. A winner with a finite error gives no NaN or infinity for any of them. These need premises 1 and 2, except for a root above 2^46, where they need nothing.
+- Each fully scored constant's error, including yours, is its true maximum over all positive normals, and the named input is the lowest that has it. A winner with a finite error gives no NaN or infinity for any of them. These need premises 1 and 2, except for a root above 2^46, where they need nothing.
 - Every constant in the range has an input with at least the winner's reported error, and every lower constant has one with more. So with the rule above, the winner is the one that a full trial would pick. This needs the first half of premise 1, and with `--refine` also premise 3.
+- If your constant is in the range, its error is no less than the winner's. This needs all that those two do.
 
 That covers the search's order, the bisections, where the pieces are cut, the bounds between two inputs that share a guess, and the dropping of many constants at once. The lemmas are in src/lemmas.
 
@@ -118,6 +134,7 @@ That covers the search's order, the bisections, where the pieces are cut, the bo
   - The float: every bit pattern, and the rounding between every pair of neighbors. So that half and bfloat16 are the real floats is only tested.
   - The accurate root, which agrees with bisection to 14 digits on every positive normal for six roots, and on generated roots and inputs.
   - The trick, the estimate, the Newton step and the formula for an error.
+- That `--mine` changes nothing about which other constants are dropped, that the constant on the command line is the one that's scored, and that the `Yours` line prints its score.
 - That most constants are dropped, and that the winner is never 100% off, both in the invented float.
-- The balls' geometry, which shade a proper light gets, their captions, the options, the rest of the summary's text, and the printing of it all. Generated runs are compared with what the plain search would print, and a few with the whole reports in test/reports. test/oracle.py checks six reports for the invented float, four for half and five for bfloat16 against a search of its own, which uses 30-digit roots, reads the real floats' bits by Python's `struct`, and drops nothing. test/survey.sh checks that the survey, and 238 odd runs, all in the invented float, match saved checksums, whose scores and winners date from before the search was tuned.
+- The balls' geometry, which shade a proper light gets, their captions, the options, the rest of the summary's text, and the printing of it all. Generated runs are compared with what the plain search would print, and a few with the whole reports in test/reports. test/oracle.py checks eight reports for the invented float, six for half and seven for bfloat16, two of each with `--mine`, against a search of its own, which uses 30-digit roots, reads the real floats' bits by Python's `struct`, and drops nothing. test/survey.sh checks that the survey, and 238 odd runs, all in the invented float, match saved checksums, whose scores and winners date from before the search was tuned.
 - That the widest search takes seconds at most in each float, by test/run.sh.
