@@ -99,32 +99,36 @@ In the invented float, a survey of roots 1 to 100, with and without `--refine`, 
 Half takes about as long. bfloat16 has 254 exponents to cut its inputs at, and takes a few times longer. Its slowest that we've timed is `1 --float bfloat16 --refine --radius 65535`, at about 0.2 s.
 
 ## What's proved
-An error here is one that's worked out in 64-bit floats, before it's rounded for printing. Where two inputs' errors are within about 10^-15, that arithmetic's rounding decides which is named. NOTES.md has the cases where that shows.
+The proofs are the same for all three floats, and cover every root and range, with or without `--refine` and `--mine`.
 
-**The proofs are the same for `invented`, `half` and `bfloat16`.** Each claim below is proved for all three, and where a test covers them differently, that's said.
+They share these limits:
+- **Reading the command line and printing the report are only tested.** So it isn't proved that the root, float, radius and constant that you typed are the ones used, or that the summary shows the numbers that were found.
+- **An error is as the program measures it,** in 64-bit floats, before it's rounded for printing. That its floats, trick and accurate root are right is only tested. Where two inputs' errors are within about 10^-15, rounding decides which is named. NOTES.md has the cases where that shows.
 
-For every float, every root and every range, with or without `--refine` and `--mine`:
+### Proved outright
 - The search ends, and doesn't panic unless it runs out of stack.
-- Its list of fully scored constants has just those that the scorer scored in full, each once. Yours is always on it, and all the others are in the range. The winner and the poorest are on it too. The poorest has its greatest reported error, and none but yours has less than the winner.
-- The count of those tried has each constant that's in the range or is yours, once, and is never less than the count of those fully scored. The rest are counted as dropped. That the `Tried` line prints those counts is only tested.
-- No error is overstated: the input that's named is a positive normal, and has at least that much. When the scorer drops a constant, some positive normal's error really does exceed the limit.
-- The summary and the balls are made from one search's findings. The picture begins with two balls side by side, the winner's on the left and the poorest's on the right. The same code draws both, and lights each tile by the trick's answer with that ball's constant.
-- In either ball, the symbols for a tile and for its spots are `?` exactly when that tile's light is infinite, NaN or negative. Which cells show which tile is only tested.
-- The summary's last line says not to use the winner exactly when its error is 100% or more, or infinite. Apart from that line, the summary ends with the note about the edge exactly when the winner is the lowest or the highest constant of the range that was searched. That the `Range` and `Winner` lines print those constants and that error is only tested.
-- A range has just the 16-bit constants that are within the radius of its center.
+- The range has just the 16-bit constants that are within the radius of its center.
+- No error is overstated: the input that's named is a positive normal, and has at least that much.
+- The winner is in the range, and was fully scored. No fully scored constant has a smaller reported error, except perhaps yours.
+- The poorest was fully scored, and no fully scored constant has a greater reported error.
+- Your constant is always fully scored. All the others that are fully scored are in the range.
+- Each constant that's in the range or is yours is counted once as tried. Each that was fully scored is counted once as that, and there are never more of those than were tried.
+- The summary ends by saying not to use the winner exactly when its error is 100% or more, or infinite. Apart from that line, it ends with the note about the edge exactly when the winner is the range's lowest or highest constant.
+- The summary and the balls come from the same search. The winner lights the left ball and the poorest lights the right, and the balls differ in nothing else.
+- A tile and its spots are `?` exactly when that tile's light is infinite, NaN or negative. Where each tile is drawn is only tested.
 
 ### Proved from three premises
-The prover can't follow `pow`, `exp2` or `powi`. So these are proved for any float and root where the premises below hold, and **the premises are only tested**:
-- Each fully scored constant's error, including yours, is its true maximum over all positive normals, and the named input is the lowest that has it. A winner with a finite error gives no NaN or infinity for any of them. These need premises 1 and 2, except for a root above 2^46, where they need nothing.
-- Every constant in the range has an input with at least the winner's reported error, and every lower constant has one with more. So with the rule above, the winner is the one that a full trial would pick. This needs the first half of premise 1, and with `--refine` also premise 3.
-- If your constant is in the range, its error is no less than the winner's. This needs all that those two do.
+The two main promises, the true maximum and the right winner, rest on three premises about 64-bit arithmetic, because the prover can't follow `pow`, `exp2` or `powi`. **The premises are only tested, and the second and third for only about 20 roots in each float.** For any float and root where they hold:
+- **A fully scored constant's error is its true maximum** over all positive normals, and the named input is the lowest that has it. That goes for the winner, the poorest and yours. This needs premises 1 and 2, or none for a root above 2^46.
+- **The winner is the one that trying every constant in full would pick,** and the lowest if several tie. So your constant can't beat it from inside the range. This needs premises 1 and 2, and with `--refine` also 3.
+- A winner with a finite error gives no NaN or infinity for any positive normal. This needs the same premises as the true maximum.
 
-That covers the search's order, the bisections, where the pieces are cut, the bounds between two inputs that share a guess, and the dropping of many constants at once. The lemmas are in src/lemmas.
+The proofs cover the search's order, the bisections, where the pieces are cut, the bounds between two inputs that share a guess, and the dropping of many constants at once. The lemmas are in src/lemmas.
 
 | Premise | Where it's tested, in each of the three floats |
 |-|-|
 | 1. `Scales.fit`: accurate and quick roots are between 10^-39 and 10^39, and the quick root is within its tolerance. | test/scales.stet tries every input, for every root up to 30,720 in the invented float, 31,744 in half and 32,640 in bfloat16, and for larger ones about 1% apart. For half and bfloat16, the gate goes 1% apart from 1,024, and slow/audit.sh tries the rest. |
-| 2. `Curve.runs_are_bounded`: the ends of a piece, or of a part of one, bound the errors in it. | The audit, on every input of each constant that it tries. It tests the least bound that any part could have, and takes for granted that a wider part's is no lower. |
+| 2. `Curve.runs_are_bounded`: the ends of a piece, or of a part of one, bound the errors in it. | The audit (see below), on every input of each constant that it tries. It tests the least bound that any part could have, and takes for granted that a wider part's is no lower. |
 | 3. `step_keeps_sides`: after the Newton step, a guess that's beyond too small or too large a one is no better, or is at least 100% off. For an odd root, a negative guess is always that far off. | The audit, on every pair of guesses for each input that it tries. |
 
 ## What's only tested
