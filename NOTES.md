@@ -1,7 +1,7 @@
 # Notes
 
 ## Open questions
-- Should my own constant, from `--mine`, be able to be the poorest? The ticket doesn't say. It's fully scored, so by SPEC.md and rule 5 it can: if it's the worst that was fully scored, it's on the `Poorest` line too, and lights the right ball.
+None.
 
 ## Rules that must always hold
 1. A worst-case error that I'm shown is the true maximum: some positive normal of the chosen float has that error, and none has more.
@@ -16,6 +16,8 @@
 10. The note that says not to use the winner is there exactly when its unrounded error is 100% or more, or infinite.
 11. The constant that I give with `--mine` is always fully scored, so rule 1 holds for the `Yours` line. It doesn't move the range, and plays no part in dropping the others.
 12. No constant is counted twice, and the fully scored and the dropped add up to those tried.
+13. My constant can be the poorest, and then it lights the right ball. If it ties with the range's poorest, the lower of the two is the poorest.
+14. A small radius gets no note of its own. A report promises only the best constant in its range, as `1 --refine --radius 2` does.
 
 ## Other rules
 - `--float` takes `invented`, which is the default, `half` or `bfloat16`. The inputs, the estimate, the default radius, the Newton step's rounding and the balls' light all follow it. The examples below are for the invented float, unless they name another.
@@ -34,7 +36,7 @@
   - The Newton step's arithmetic can turn a near tie into a tie before it's rounded, and the errors are those of that step. The poorest of `46 --refine` has 50.4436%, where an exact step would have 50.4449%.
 - The note about the range's edge comes once, right after the `Poorest` line, also at a radius of 0, and whether or not a wider search would do better. The range doesn't grow, and the exit code stays 0.
 - The note that says not to use the winner comes last before the blank line. The balls are still drawn, and the exit code stays 0. A winner just under 100% doesn't get it, even if that prints as 100.0000%.
-- The search begins at the range's low end, with no best to keep up with, so that constant is the poorest that's fully scored, unless mine is worse. If those two tie, the lower is the poorest.
+- The search begins at the range's low end, with no best to keep up with, so that constant is the poorest that's fully scored, unless mine is worse.
 - `--mine` takes `0x` and one to four hex digits. The digits may be in either case, but `0X` is refused. If it's given twice, the last counts, and the earlier value isn't checked, as with `--radius` and `--float`.
 - The `Yours` line comes right after the `Winner` line, even if it names the same constant. If my constant is outside the range, it's one more constant tried, and it's never the winner, even if its error is less. Both notes are about the winner alone.
 - The range stops at 0x0000 and 0xffff, however large the radius. A root or a radius of 2^63 or more is refused.
