@@ -58,6 +58,11 @@ test "a winner inside the range gets no note, even if a wider search beats it" w
   with_tool(() => expect_saved_report(command))
 }
 
+test "with --refine, the target says that the step is worked out in 64 bits" with scenarios {
+  command = each("--float bfloat16 --refine", "1 --refine --radius 2")
+  with_tool(() => expect_saved_report(command))
+}
+
 test "everything in the report follows the chosen float" with scenarios {
   command = each(
     "--float half",
