@@ -178,7 +178,23 @@ fn plain_score_line(float: Float, score: Score) -> Text {
   "0x{score.magic.hex(4)}, worst error {error} at x = {float.decode(score.worst_input)}"
 }
 
-// Returns what the program should print, from the range on, by way of the plain search.
+table plain_layout(float: Float) -> Str {
+  :invented => "1 sign, 4 exponent and 11 mantissa bits, bias 8"
+  :half     => "half: 1 sign, 5 exponent and 10 mantissa bits, bias 15"
+  :bfloat16 => "bfloat16: 1 sign, 8 exponent and 7 mantissa bits, bias 127"
+}
+
+// These lines have all that a reader needs in order to get the same errors in their own code.
+fn plain_heading(trick: Trick) -> List<Text> {
+  step = if trick.is_refined { ", then one Newton step in 64 bits" } else { "" }
+  [
+    "Target    x^(-1/{trick.root}), guessed as magic - bits(x) / {trick.root}{step}",
+    "Float     {plain_layout(trick.float)}",
+    "Inputs    all {trick.float.normal_count().with_commas()} positive normals",
+  ]
+}
+
+// Returns all that the program should print, by way of the plain search.
 fn plain_lines(trick: Trick, radius: Int, mine: u16? = none) -> List<Text> {
   center = trick.estimate()
   (low, high) = (max(center - radius, 0), min(center + radius, 0xffff))
@@ -217,11 +233,10 @@ fn plain_lines(trick: Trick, radius: Int, mine: u16? = none) -> List<Text> {
   captions = "winner 0x{winner.magic.hex(4)}".pad_start(26)
     + "poorest 0x{poorest.magic.hex(4)}".pad_start(40)
 
-  summary + [""] + balls + ["", captions]
+  plain_heading(trick) + summary + [""] + balls + ["", captions]
 }
 
-test "the counts, scores and balls are the plain search's, for any root" (seed: u64)
-    with scenarios {
+test "the whole report is the plain search's, for any root" (seed: u64) with scenarios {
   set_time_limit(120s)
   (trick, magic) = plain.any_trick_and_magic(seed, each(Float.all))
 
@@ -233,11 +248,11 @@ test "the counts, scores and balls are the plain search's, for any root" (seed: 
   command = "{trick.root} --float {trick.float.name} --radius {radius} {refine}"
   with_tool(() => {
     lines = run_command(command).stdout.lines().map(line => Text(line))
-    expect lines[3..] == plain_lines(trick, radius)
+    expect lines == plain_lines(trick, radius)
   })
 }
 
-test "they're the plain search's with any constant of mine, too" (seed: u64) with scenarios {
+test "it's the plain search's with any constant of mine, too" (seed: u64) with scenarios {
   set_time_limit(120s)
   (trick, magic) = plain.any_trick_and_magic(seed, each(Float.all))
   radius = [0, 1, 8, 30][seed % 4]
@@ -245,7 +260,7 @@ test "they're the plain search's with any constant of mine, too" (seed: u64) wit
   command = "{trick.root} --float {trick.float.name} --radius {radius} {refine}"
   with_tool(() => {
     lines = run_command("--mine 0x{magic.hex(1)} {command}").stdout.lines().map(line => Text(line))
-    expect lines[3..] == plain_lines(trick, radius, magic)
+    expect lines == plain_lines(trick, radius, magic)
   })
 }
 
