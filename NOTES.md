@@ -23,6 +23,7 @@ None.
 - `--float` takes `invented`, which is the default, `half` or `bfloat16`. The inputs, the estimate, the default radius, the Newton step's rounding and the balls' light all follow it. The examples below are for the invented float, unless they name another.
 - The default radius is one doubling of the float: 2048, 1024 or 128. A radius that's given is used as given.
 - Every positive normal is an input, even one whose root is too small to be normal.
+- With `--refine`, in every float, the `Target` line ends with `then one Newton step in 64 bits`.
 - The Newton step, and each tile's distance, is rounded once from 64 bits to the float, with a tie going to even. It may become subnormal or infinite.
 - An input is printed with the fewest digits that read back as it in 64 bits. Below 0.000001, and from 10^21 up, it has an exponent.
 - Errors are relative: the distance from the accurate root, divided by that root.

@@ -74,7 +74,7 @@ Yours is counted once, as fully scored, and if it's outside the range, it's one 
 
 Without `--refine`, the winner has just the reported worst error in your own half or bfloat16 code, given unsigned 16-bit arithmetic and subnormals that aren't flushed to zero.
 
-**With `--refine`, your errors may differ.** The Newton step here is worked out in 64 bits, and rounded once. A step that's done wholly in 16 bits rounds after each operation, and may overflow or underflow on the way, so it will have other errors.
+**With `--refine`, your errors may differ.** The Newton step here is worked out in 64 bits, as the `Target` line says, and rounded once. A step that's done wholly in 16 bits rounds after each operation, and may overflow or underflow on the way, so it will have other errors.
 
 When even the winner is 100% or more off, or has an infinite error, the summary ends with:
 

@@ -28,7 +28,7 @@ pub fn summary(trick: Trick, range: Range, findings: Findings) -> Text {
   claim (result.ends_with(edge_note) or result.ends_with(edge_note + useless_note))
     == [range.low, range.high].has(findings.winner.magic)
 
-  refinement = if trick.is_refined { ", then one Newton step" } else { "" }
+  refinement = if trick.is_refined { ", then one Newton step in 64 bits" } else { "" }
   float = trick.float
   (name, colon) = if float is :invented { ("", "") } else { (float.name, ": ") }
   (exponent, mantissa, bias) = (float.exponent_bits(), float.mantissa_bits, float.bias)

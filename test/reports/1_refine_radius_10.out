@@ -1,4 +1,4 @@
-Target    x^(-1/1), guessed as magic - bits(x) / 1, then one Newton step
+Target    x^(-1/1), guessed as magic - bits(x) / 1, then one Newton step in 64 bits
 Float     1 sign, 4 exponent and 11 mantissa bits, bias 8
 Inputs    all 28,672 positive normals
 Range     0x7f46 to 0x7f5a, around the estimate 0x7f50

@@ -1,4 +1,4 @@
-Target    x^(-1/2), guessed as magic - bits(x) / 2, then one Newton step
+Target    x^(-1/2), guessed as magic - bits(x) / 2, then one Newton step in 64 bits
 Float     1 sign, 4 exponent and 11 mantissa bits, bias 8
 Inputs    all 28,672 positive normals
 Range     0x0000 to 0xffff, around the estimate 0x5f7c

@@ -1,4 +1,4 @@
-Target    x^(-1/4), guessed as magic - bits(x) / 4, then one Newton step
+Target    x^(-1/4), guessed as magic - bits(x) / 4, then one Newton step in 64 bits
 Float     half: 1 sign, 5 exponent and 10 mantissa bits, bias 15
 Inputs    all 30,720 positive normals
 Range     0x46c9 to 0x4ec9, around the estimate 0x4ac9

@@ -1,4 +1,4 @@
-Target    x^(-1/2), guessed as magic - bits(x) / 2, then one Newton step
+Target    x^(-1/2), guessed as magic - bits(x) / 2, then one Newton step in 64 bits
 Float     bfloat16: 1 sign, 8 exponent and 7 mantissa bits, bias 127
 Inputs    all 32,512 positive normals
 Range     0x0000 to 0xffff, around the estimate 0x5f38
