@@ -63,6 +63,20 @@ test "with --refine, the target says that the step is worked out in 64 bits" wit
   with_tool(() => expect_saved_report(command))
 }
 
+test "a step that makes the winner worse gets a note, between the other two" with scenarios {
+  command = each(
+    "200 --float bfloat16 --refine",
+    "3801 --refine --radius 100",
+    "300 --float bfloat16 --refine --radius 1",
+  )
+
+  with_tool(() => expect_saved_report(command))
+}
+
+test "a step that leaves the winner's error as it was gets no note" with scenarios {
+  with_tool(() => expect_saved_report("1608 --refine"))
+}
+
 test "everything in the report follows the chosen float" with scenarios {
   command = each(
     "--float half",
