@@ -54,6 +54,13 @@ fn main() -> u8 {
     }
   }
 
+  // A search with the Newton step is never reported until the range has been searched without it.
+  claim before report.summary(shown_trick, shown_range, _) {
+    any search(scorer, searched, _) returned _ {
+      scorer.trick == Trick { ..shown_trick, is_refined: false } and searched == shown_range
+    }
+  }
+
   options = usual_options(Env.args())
     else (cli.read<Options>("prospector") catch e { return cli.report(e) })
 

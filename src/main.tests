@@ -187,8 +187,12 @@ test "the help lists --mine" with scenarios {
   with_tool(() => { expect run_command("--help").stdout.contains("--mine HEX") })
 }
 
+fn plain_percent(error: F64) -> Text {
+  if error.is_finite() { "{(error * 100.0).to_fixed(4)}%" } else { "infinite" }
+}
+
 fn plain_score_line(float: Float, score: Score) -> Text {
-  error = if score.error.is_finite() { "{(score.error * 100.0).to_fixed(4)}%" } else { "infinite" }
+  error = plain_percent(score.error)
   "0x{score.magic.hex(4)}, worst error {error} at x = {float.decode(score.worst_input)}"
 }
 
@@ -208,12 +212,16 @@ fn plain_heading(trick: Trick) -> List<Text> {
   ]
 }
 
+fn plain_winner(finishers: [Score]) -> Score {
+  finishers.sorted_by(score => (score.error, score.magic))[0]
+}
+
 // Returns all that the program should print, by way of the plain search.
 fn plain_lines(trick: Trick, radius: Int, mine: u16? = none) -> List<Text> {
   center = trick.estimate()
   (low, high) = (max(center - radius, 0), min(center + radius, 0xffff))
   var finishers = plain.finishers(trick, u16(low), u16(high))
-  winner = finishers.sorted_by(score => (score.error, score.magic))[0]
+  winner = plain_winner(finishers)
   var candidates = Set.of(plain.coarse_to_fine(u16(low), u16(high))), yours = List<Text>()
   if mine is some(magic) {
     score = plain.score(trick, magic)
@@ -237,6 +245,14 @@ fn plain_lines(trick: Trick, radius: Int, mine: u16? = none) -> List<Text> {
   summary.push("Poorest   {plain_score_line(trick.float, poorest)}")
   if not (low < winner.magic < high) {
     summary.push("Note      the winner is at the range's edge, so a larger --radius may do better")
+  }
+
+  if trick.is_refined {
+    rival = plain_winner(plain.finishers(Trick { ..trick, is_refined: false }, u16(low), u16(high)))
+    if rival.error < winner.error {
+      (magic, error) = (rival.magic.hex(4), plain_percent(rival.error))
+      summary.push("Note      without --refine, 0x{magic} does better, at {error}")
+    }
   }
 
   if not (winner.error < 1.0) {

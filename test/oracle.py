@@ -75,11 +75,11 @@ def check(layout, root, radius, is_refined=False, mine=None):
 
     roots = [float((-log / root).exp()) for log in layout.logs]
 
-    def ratios(magic):
-        return list(map(truediv, layout.answers(root, is_refined, magic), roots))
+    def ratios(magic, has_step=is_refined):
+        return list(map(truediv, layout.answers(root, has_step, magic), roots))
 
-    def worst_error(magic):
-        found = ratios(magic)
+    def worst_error(magic, has_step=is_refined):
+        found = ratios(magic, has_step)
         return max(max(found) - 1, 1 - min(found))
 
     def percent(error):
@@ -97,6 +97,13 @@ def check(layout, root, radius, is_refined=False, mine=None):
     assert low <= reported["Poorest"] <= high or reported["Poorest"] == mine, output
     assert worst_error(reported["Poorest"]) == max(map(worst_error, reported.values())), output
     assert ("don't use it" in output) == (worst_error(reported["Winner"]) >= 1), output
+
+    better = []
+    if is_refined:
+        error, magic = min((worst_error(magic, False), magic) for magic in range(low, high + 1))
+        if error < worst_error(reported["Winner"]):
+            better = [f"{magic:#06x} does better, at {percent(error)}"]
+    assert re.findall(r"without --refine, (.*)", output) == better, output
 
 
 check(INVENTED, 2, 2048)  # The default search, in full.
@@ -120,3 +127,5 @@ check(HALF, 2, 5, mine=0x5A00)
 check(HALF, 1, 5, mine=0x7BFF)  # It alone doesn't wrap.
 check(BFLOAT16, 2, 5, mine=0x6000)
 check(BFLOAT16, 2, 5, mine=0)
+check(BFLOAT16, 77, 20, is_refined=True)  # The step makes the winner worse.
+check(HALF, 382, 40, is_refined=True, mine=0x3C21)  # Here too, and mine wins without it.
