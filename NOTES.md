@@ -18,6 +18,7 @@ None.
 12. No constant is counted twice, and the fully scored and the dropped add up to those tried.
 13. My constant can be the poorest, and then it lights the right ball. If it ties with the range's poorest, the lower of the two is the poorest.
 14. A small radius gets no note of its own. A report promises only the best constant in its range, as `1 --refine --radius 2` does.
+15. The note that says `without --refine` is there exactly when the same command without `--refine` would name a winner whose unrounded error is strictly less. It gives that winner and its true worst error. Two infinite errors are equal, and `--mine` plays no part.
 
 ## Other rules
 - `--float` takes `invented`, which is the default, `half` or `bfloat16`. The inputs, the estimate, the default radius, the Newton step's rounding and the balls' light all follow it. The examples below are for the invented float, unless they name another.
@@ -39,10 +40,11 @@ None.
 - The note that says not to use the winner comes last before the blank line. The balls are still drawn, and the exit code stays 0. A winner just under 100% doesn't get it, even if that prints as 100.0000%.
 - The search begins at the range's low end, with no best to keep up with, so that constant is the poorest that's fully scored, unless mine is worse.
 - `--mine` takes `0x` and one to four hex digits. The digits may be in either case, but `0X` is refused. If it's given twice, the last counts, and the earlier value isn't checked, as with `--radius` and `--float`.
-- The `Yours` line comes right after the `Winner` line, even if it names the same constant. If my constant is outside the range, it's one more constant tried, and it's never the winner, even if its error is less. Both notes are about the winner alone.
+- The `Yours` line comes right after the `Winner` line, even if it names the same constant. If my constant is outside the range, it's one more constant tried, and it's never the winner, even if its error is less. It has no effect on any note.
 - The range stops at 0x0000 and 0xffff, however large the radius. A root or a radius of 2^63 or more is refused.
 - The subtraction wraps, so a constant far from the estimate can give a negative number, infinity or NaN. The last two count as an infinite error. The default range's poorest for a root of 1 is such a constant.
 - Light of zero gets the darkest shade, even if its sign bit is set. It doesn't count as negative.
 - For a root of 1, the largest inputs' guesses are subnormal, where bits are no longer like a logarithm. Their errors count like any others, so the best error is 7.18%, where the middle of the range alone would allow about 5%.
-- With `--refine`, the step is always taken, even where it makes the winner's error worse, as it does for many roots from 3,801 up.
+- With `--refine`, the step is always taken, even where it makes the winner's error worse, as it does at the default radius for many roots from 77 up in bfloat16, 382 in half and 3,801 in the invented float. The counts, the other lines and the balls are still those of the refined search, and the exit code stays 0.
+- The note that says `without --refine` comes after the one about the edge, and before the one that says not to use the winner. It's there even if the error that it gives prints the same as the winner's, or is 100% or more.
 - A bad command line exits with 2, and prints nothing on standard output.

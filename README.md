@@ -50,7 +50,15 @@ When the winner is the range's lowest or highest constant, as in `3 --radius 5`,
 Note      the winner is at the range's edge, so a larger --radius may do better
 ```
 
-A report with no note still promises only the best constant in its range. `1 --refine --radius 10` has none, and names 0x7f59 at 0.6590%, but the default radius finds 0x7f6d at 0.5334%.
+A report without that note still promises only the best constant in its range. `1 --refine --radius 10` has none, and names 0x7f59 at 0.6590%, but the default radius finds 0x7f6d at 0.5334%.
+
+For a large root, the Newton step can do harm. So `--refine` also searches the same range without the step, and says so if that winner has less error. `200 --float bfloat16 --refine` names 0x3fc7 at 4.8731%, and adds:
+
+```text
+Note      without --refine, 0x3fcb does better, at 3.3233%
+```
+
+At the default radius, that first happens for a root of 77 in bfloat16, 382 in half and 3,801 in the invented float. The rest of the report is still the refined search's.
 
 ## Scoring your own constant
 `--mine` takes any 16-bit constant, as `0x` and one to four hex digits, and scores it in full for the same root, float and step as the others. The summary of `tmp/main --float half --mine 0x5a00` ends with:
@@ -113,14 +121,15 @@ They share these limits:
 - The poorest was fully scored, and no fully scored constant has a greater reported error.
 - Your constant is always fully scored. All the others that are fully scored are in the range.
 - Each constant that's in the range or is yours is counted once as tried. Each that was fully scored is counted once as that, and there are never more of those than were tried.
-- The summary ends by saying not to use the winner exactly when its error is 100% or more, or infinite. Apart from that line, it ends with the note about the edge exactly when the winner is the range's lowest or highest constant.
+- The summary ends by saying not to use the winner exactly when its error is 100% or more, or infinite. Apart from that line, it ends with the note that names the winner without `--refine`, and its error, exactly when that error is less than the winner's. Apart from those two, it ends with the note about the edge exactly when the winner is the range's lowest or highest constant.
+- The winner without `--refine` comes from a search of the same range, root and float, with no Newton step. A run without `--refine` searches only once.
 - The summary and the balls come from the same search. The winner lights the left ball and the poorest lights the right, and the balls differ in nothing else.
 - A tile and its spots are `?` exactly when that tile's light is infinite, NaN or negative. Where each tile is drawn is only tested.
 
 ### Proved from three premises
 The two main promises, the true maximum and the right winner, rest on three premises about 64-bit arithmetic, because the prover can't follow `pow`, `exp2` or `powi`. **The premises are only tested, and the second and third for only about 20 roots in each float.** For any float and root where they hold:
-- **A fully scored constant's error is its true maximum** over all positive normals, and the named input is the lowest that has it. That goes for the winner, the poorest and yours. This needs premises 1 and 2, or none for a root above 2^46.
-- **The winner is the one that trying every constant in full would pick,** and the lowest if several tie. So your constant can't beat it from inside the range. This needs premises 1 and 2, and with `--refine` also 3.
+- **A fully scored constant's error is its true maximum** over all positive normals, and the named input is the lowest that has it. That goes for the winner, the poorest and yours, and for the error in the note about `--refine`. This needs premises 1 and 2, or none for a root above 2^46.
+- **The winner is the one that trying every constant in full would pick,** and the lowest if several tie. So your constant can't beat it from inside the range. The same goes for the winner in the note about `--refine`. This needs premises 1 and 2, and with `--refine` also 3.
 - A winner with a finite error gives no NaN or infinity for any positive normal. This needs the same premises as the true maximum.
 
 The proofs cover the search's order, the bisections, where the pieces are cut, the bounds between two inputs that share a guess, and the dropping of many constants at once. The lemmas are in src/lemmas.
@@ -138,7 +147,7 @@ The proofs cover the search's order, the bisections, where the pieces are cut, t
   - The float: every bit pattern, and the rounding between every pair of neighbors. So that half and bfloat16 are the real floats is only tested.
   - The accurate root, which agrees with bisection to 14 digits on every positive normal for six roots, and on generated roots and inputs.
   - The trick, the estimate, the Newton step and the formula for an error.
-- That `--mine` changes nothing about which other constants are dropped, that the constant on the command line is the one that's scored, and that the `Yours` line prints its score.
+- That `--mine` changes nothing about which other constants are dropped or which notes are printed, that the constant on the command line is the one that's scored, and that the `Yours` line prints its score.
 - That most constants are dropped, and that the winner is never 100% off, both in the invented float.
-- The balls' geometry, which shade a proper light gets, their captions, the options, the rest of the summary's text, and the printing of it all. Generated runs are compared with what the plain search would print, and a few with the whole reports in test/reports. test/oracle.py checks eight reports for the invented float, six for half and seven for bfloat16, two of each with `--mine`, against a search of its own, which uses 30-digit roots, reads the real floats' bits by Python's `struct`, and drops nothing. test/survey.sh checks that the survey, and 238 odd runs, all in the invented float, match saved checksums, whose scores and winners date from before the search was tuned.
+- The balls' geometry, which shade a proper light gets, their captions, the options, the rest of the summary's text, and the printing of it all. Generated runs are compared in full with what the plain search would print, and a few with the whole reports in test/reports. test/oracle.py checks eight reports for the invented float, seven for half and eight for bfloat16, at least two of each with `--mine`, against a search of its own, which uses 30-digit roots, reads the real floats' bits by Python's `struct`, and drops nothing. test/survey.sh checks that the survey, and 238 odd runs, all in the invented float, match saved checksums, whose scores and winners date from before the search was tuned.
 - That the widest search takes seconds at most in each float, by test/run.sh.

@@ -40,24 +40,31 @@ Options is cli.Cli {
 }
 
 fn main() -> u8 {
-  // The summary and the balls are both of the one search's findings, for the trick that it tried.
-  claim search.search.calls.size <= 1
-  claim before report.summary(shown_trick, shown_range, shown) {
+  // There's one search, and a second only for a trick with the Newton step.
+  claim before search(_, _, _) { report.summary never called }
+  claim before report.summary(shown_trick, _, _, _) {
+    search.search.calls.size == 1 + Int(shown_trick.is_refined)
+  }
+
+  // The summary and the balls are both of one search's findings, for the trick that it tried.
+  claim before report.summary(shown_trick, shown_range, shown, _) {
     any search(scorer, searched, _) returned found {
       scorer.trick == shown_trick and searched == shown_range and identical(found, shown)
     }
   }
 
   claim before report.balls(shown_trick, shown) {
-    any search(scorer, _, _) returned found {
-      scorer.trick == shown_trick and identical(found, shown)
+    any report.summary(summarized_trick, _, summarized, _) returned _ {
+      summarized_trick == shown_trick and identical(summarized, shown)
     }
   }
 
-  // A search with the Newton step is never reported until the range has been searched without it.
-  claim before report.summary(shown_trick, shown_range, _) {
-    any search(scorer, searched, _) returned _ {
-      scorer.trick == Trick { ..shown_trick, is_refined: false } and searched == shown_range
+  // The winner is compared with that of the same range, searched without the Newton step.
+  claim before report.summary(shown_trick, shown_range, _, rival) {
+    any search(scorer, searched, _) returned found {
+      scorer.trick == Trick { ..shown_trick, is_refined: false }
+        and searched == shown_range
+        and identical(found.winner, rival)
     }
   }
 
@@ -67,7 +74,13 @@ fn main() -> u8 {
   trick = Trick { root: options.root, is_refined: options.refine, float: options.float }
   range = Range.around(trick.estimate(), options.radius else trick.float.octave())
   findings = search(Scorer.new(trick), range, options.mine?.magic)
-  Console.print(report.summary(trick, range, findings))
+  unrefined_winner = if trick.is_refined {
+    search(Scorer.new(Trick { ..trick, is_refined: false }), range).winner
+  } else {
+    findings.winner
+  }
+
+  Console.print(report.summary(trick, range, findings, unrefined_winner))
   Console.print("")
   Stdout.write(report.balls(trick, findings).bytes())
   0

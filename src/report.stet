@@ -19,14 +19,45 @@ const edge_note =
 
 const useless_note = "\nNote      the winner is 100% or more off for some input, so don't use it"
 
-pub fn summary(trick: Trick, range: Range, findings: Findings) -> Text {
+fn refine_note(unrefined_winner: Score) -> Text {
+  // It ends in a percentage or "infinite", so it can't be taken for either of the other notes.
+  claim result.bytes.last() is some('%' | 'e')
+
+  (magic, error) = (hex(unrefined_winner.magic), percent(unrefined_winner.error))
+  "\nNote      without --refine, {magic} does better, at {error}"
+}
+
+// `unrefined_winner` is the range's winner without the Newton step. For a trick that takes no step,
+// that's the findings' own.
+pub fn summary(trick: Trick, range: Range, findings: Findings, unrefined_winner: Score) -> Text {
   // Its last line says not to use the winner exactly when that's 100% or more off.
   claim result.ends_with(useless_note) == (findings.winner.error >= 1.0)
 
-  // Apart from that line, it ends with the note about the edge exactly when the winner is the
+  // Apart from that line, it ends by naming the unrefined winner exactly when that has less error.
+  spec warning = if findings.winner.error >= 1.0 { useless_note } else { "" }
+  spec is_beaten = unrefined_winner.error < findings.winner.error
+  claim result.ends_with(refine_note(unrefined_winner) + warning) == is_beaten
+
+  // Apart from those two, it ends with the note about the edge exactly when the winner is the
   // range's lowest or highest constant.
-  claim (result.ends_with(edge_note) or result.ends_with(edge_note + useless_note))
+  spec advice = if is_beaten { refine_note(unrefined_winner) } else { "" }
+  claim result.ends_with(edge_note + advice + warning)
     == [range.low, range.high].has(findings.winner.magic)
+
+  var text = figures(trick, range, findings)
+  if findings.winner.magic == range.low or findings.winner.magic == range.high {
+    text.add(edge_note)
+  }
+
+  if unrefined_winner.error < findings.winner.error { text.add(refine_note(unrefined_winner)) }
+  if findings.winner.error >= 1.0 { text.add(useless_note) }
+  text
+}
+
+// The summary's lines before any notes.
+fn figures(trick: Trick, range: Range, findings: Findings) -> Text {
+  // It ends in a number, so it can't end as a note does by chance.
+  claim result.bytes.last() is some(last) and last is not 'r' | '%' | 'e' | 't'
 
   refinement = if trick.is_refined { ", then one Newton step in 64 bits" } else { "" }
   float = trick.float
@@ -50,14 +81,6 @@ pub fn summary(trick: Trick, range: Range, findings: Findings) -> Text {
   if findings.mine is some(score) { add_score(edit text, "Yours  ", float, score) }
   add_score(edit text, "Poorest", float, findings.poorest)
 
-  // It ends in a number so far, so it can't end with a note by chance.
-  prove text[text.size - 1] != edge_note[edge_note.size - 1]
-  prove text[text.size - 1] != useless_note[useless_note.size - 1]
-  if findings.winner.magic == range.low or findings.winner.magic == range.high {
-    text.add(edge_note)
-  }
-
-  if findings.winner.error >= 1.0 { text.add(useless_note) }
   text
 }
 
@@ -143,6 +166,22 @@ test "the warning goes by the unrounded error, and exactly 100% gets it" {
   (error, is_warned) = each((1.0.nextafter(0.0), false), (1.0, true))
   score = Score { magic: 1, error, worst_input: 0x4000 }
   findings = Findings { winner: score, poorest: score, finishers: [score] }
-  text = summary(Trick { root: 2 }, Range { low: 0, high: 2 }, findings)
+  text = summary(Trick { root: 2 }, Range { low: 0, high: 2 }, findings, score)
   expect text.contains("worst error 100.0000%") and text.contains("don't use it") == is_warned
+}
+
+test "the note about --refine goes by the unrounded errors, and equal ones don't get it" {
+  (refined, unrefined, is_noted) = each(
+    (0.25, 0.25.nextafter(0.0), true),
+    (0.25, 0.25, false),
+    (0.25, 0.25.nextafter(1.0), false),
+    (F64.infinity(), 2.0, true),
+    (F64.infinity(), F64.infinity(), false),
+  )
+
+  score = Score { magic: 1, error: refined, worst_input: 0x4000 }
+  findings = Findings { winner: score, poorest: score, finishers: [score] }
+  (trick, range) = (Trick { root: 2, is_refined: true }, Range { low: 0, high: 2 })
+  text = summary(trick, range, findings, Score { ..score, error: unrefined })
+  expect text.contains("without --refine") == is_noted
 }
