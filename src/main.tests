@@ -48,6 +48,11 @@ test "a constant whose light is infinite doesn't outshine the winner" with scena
   with_tool(() => expect_saved_report(command))
 }
 
+test "a caption warns of an infinite error, whether or not its ball has a ?" with scenarios {
+  command = each("1 --float bfloat16 --radius 0", "382 --float half --refine --mine 0x7c20")
+  with_tool(() => expect_saved_report(command))
+}
+
 test "a winner at either end of the range gets one note, even if nothing beats it" with scenarios {
   command = each("3 --radius 5", "1 --radius 5", "2 --radius 0", "2 --radius 6")
   with_tool(() => expect_saved_report(command))
