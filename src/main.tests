@@ -141,11 +141,12 @@ test "my constant isn't counted again if it's the winner or the poorest" with sc
 
 test "if my constant is the worst, it's the poorest, and lights the right ball" with scenarios {
   (trick, magic) = (Trick { root: 2 }, each(u16(0), 0x5000, 0x677c, 0xffff))
-  score = plain_score_line(trick.float, plain.score(trick, magic))
+  score = plain.score(trick, magic)
+  line = plain_score_line(trick.float, score)
   with_tool(() => {
     output = run_command("--mine 0x{magic.hex(1)}").stdout
-    expect output.contains("\nYours     {score}\nPoorest   {score}\n\n")
-    expect output.ends_with("poorest 0x{magic.hex(4)}\n")
+    expect output.contains("\nYours     {line}\nPoorest   {line}\n\n")
+    expect output.ends_with(plain_caption("poorest", score) + "\n")
     expect printed_ball(output, ball.width + 1)
       == plain.rows(Ball.new(trick.float, input => trick.apply(magic, input)))
   })
@@ -217,6 +218,13 @@ fn plain_heading(trick: Trick) -> List<Text> {
   ]
 }
 
+// It's centered under a ball, or else half a column to the left.
+fn plain_caption(title: Str, score: Score) -> Text {
+  var caption = "{title} 0x{score.magic.hex(4)}"
+  if score.error == F64.infinity() { caption.add(" (infinite error)") }
+  " ".repeat((ball.width - caption.size) / 2) + caption
+}
+
 fn plain_winner(finishers: [Score]) -> Score {
   finishers.sorted_by(score => (score.error, score.magic))[0]
 }
@@ -265,8 +273,8 @@ fn plain_lines(trick: Trick, radius: Int, mine: u16? = none) -> List<Text> {
   }
 
   balls = List.filled_by(ball.height, row => Text("{left[row]} {right[row]}".trim_end()))
-  captions = "winner 0x{winner.magic.hex(4)}".pad_start(26)
-    + "poorest 0x{poorest.magic.hex(4)}".pad_start(40)
+  captions =
+    plain_caption("winner", winner).pad_end(ball.width + 1) + plain_caption("poorest", poorest)
 
   plain_heading(trick) + summary + [""] + balls + ["", captions]
 }

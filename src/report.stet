@@ -109,14 +109,26 @@ spec fn side_by_side(left: Ball, right: Ball, rows: Int) -> [u8] {
   side_by_side(left, right, rows - 1) + line.trim_end() + ['\n']
 }
 
+// It ends by warning of an infinite error exactly when the constant has one.
+spec fn is_honest_caption(line: [u8], score: Score) -> Bool {
+  line.trim_end().ends_with(" (infinite error)") == (score.error == F64.infinity())
+}
+
 // Draws the winner's ball on the left, and the poorest's on the right.
 pub fn balls(trick: Trick, findings: Findings) -> Picture {
   // The two balls differ only in the constant that lights them.
-  claim side_by_side(
+  spec drawing = side_by_side(
     lit_by(trick, findings.winner.magic),
     lit_by(trick, findings.poorest.magic),
     ball.height,
-  ).is_prefix_of(result.bytes())
+  )
+
+  claim drawing.is_prefix_of(result.bytes())
+
+  // After a blank line, the caption under each ball is honest about that ball's constant.
+  spec captions = result.bytes()[drawing.size + 1..]
+  claim is_honest_caption(captions[..ball.width], findings.winner)
+  claim is_honest_caption(captions[right_column..], findings.poorest)
 
   (left, right) = (lit_by(trick, findings.winner.magic), lit_by(trick, findings.poorest.magic))
   var picture = Picture { buffer: [0; picture_height * (line_width + 1)], size: 0 }

@@ -97,6 +97,9 @@ def check(layout, root, radius, is_refined=False, mine=None):
     assert low <= reported["Poorest"] <= high or reported["Poorest"] == mine, output
     assert worst_error(reported["Poorest"]) == max(map(worst_error, reported.values())), output
     assert ("don't use it" in output) == (worst_error(reported["Winner"]) >= 1), output
+    for title in "Winner", "Poorest":
+        caption = f"{title.lower()} {reported[title]:#06x} (infinite error)"
+        assert (caption in output) == (worst_error(reported[title]) == math.inf), output
 
     better = []
     if is_refined:
