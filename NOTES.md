@@ -7,7 +7,7 @@ None.
 1. A worst-case error that I'm shown is the true maximum: some positive normal of the chosen float has that error, and none has more.
 2. Errors are measured against an accurate root, which owes nothing to the trick.
 3. The winner is the constant that I'd get by trying every constant in the range on every input.
-4. A constant that gives NaN or infinity for some input never looks good.
+4. A constant that gives NaN or infinity for some input never looks good, in its score or in the picture. A ball's caption says `(infinite error)` exactly when its constant has one, whether or not the ball has a `?`. A finite error adds nothing, however large.
 5. The two balls are lit by the winner and by the poorest constant that was fully scored, and differ in nothing else.
 6. Thousands of constants take seconds at most, whichever root and float I ask for.
 7. No tile or spot whose light is infinite, NaN or negative is drawn as if it were properly lit.

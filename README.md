@@ -99,7 +99,7 @@ Other searches can get the note too, such as `300 --float bfloat16 --refine --ra
 - **The trick** (src/trick.stet) subtracts in 16 bits. With `--refine`, a Newton step follows. That's `y + y * (1 - x * y^n) / n`, worked out in 64-bit floats and then rounded to the chosen float. The accurate root is a 64-bit `pow`.
 - **The search** (src/search.stet) goes through the range from coarse to fine, and drops a constant as soon as one input's error exceeds the best so far. It first tries the inputs that dropped earlier ones. An input that drops a constant for too small or too large a guess also drops every constant beyond it (src/survivors.stet), so only a few dozen are tried one by one. That needs a best error under 100%, and until there's one, each constant is tried by itself. Your own constant is scored afterward, unless the search has already scored it in full.
 - **A full score** (src/scorer.stet) covers every positive normal without visiting each. It cuts them into pieces whose ends bound their errors (src/bounds.stet), and bisects only those that might hold the worst. The bounds use a quick root (src/scales.stet), but an error that's reported, or that drops a constant, is always measured against the accurate one.
-- **The balls** (src/ball.stet) are lit by a lamp whose light falls off as the reciprocal nth root of the squared distance, worked out by the trick. A constant that's too small dims the tiles, and the spots that they throw on the wall. A tile whose light is infinite, NaN or negative is drawn as `?`, and so are its spots. Any other light has a shade, however bright it is. The balls' geometry is worked out at build time.
+- **The balls** (src/ball.stet) are lit by a lamp whose light falls off as the reciprocal nth root of the squared distance, worked out by the trick. A constant that's too small dims the tiles, and the spots that they throw on the wall. A tile whose light is infinite, NaN or negative is drawn as `?`, and so are its spots. Any other light has a shade, however bright it is. The tiles only ask for roots of numbers near 1, so a ball can look sound though its constant gives NaN or infinity elsewhere. Whenever its worst error is infinite, its caption says so, as in `poorest 0x7750 (infinite error)`. The balls' geometry is worked out at build time.
 
 ## Speed
 In the invented float, a survey of roots 1 to 100, with and without `--refine`, at the default radius and over all 65,536 constants, is 400 runs. They take about 0.1 s in all, and over half of that is starting the processes. A run needs about 340 KB. The slowest that we've timed, about 3 ms, has a root above 2^46, where no bound can tell the inputs apart and each is measured.
@@ -124,12 +124,14 @@ They share these limits:
 - The summary ends by saying not to use the winner exactly when its error is 100% or more, or infinite. Apart from that line, it ends with the note that names the winner without `--refine`, and its error, exactly when that error is less than the winner's. Apart from those two, it ends with the note about the edge exactly when the winner is the range's lowest or highest constant.
 - The winner without `--refine` comes from a search of the same range, root and float, with no Newton step. A run without `--refine` searches only once.
 - The summary and the balls come from the same search. The winner lights the left ball and the poorest lights the right, and the balls differ in nothing else.
+- The caption under a ball ends with `(infinite error)` exactly when the reported error of that ball's constant is infinite. The rest of the caption, and its centering, are only tested.
 - A tile and its spots are `?` exactly when that tile's light is infinite, NaN or negative. Where each tile is drawn is only tested.
 
 ### Proved from three premises
 The two main promises, the true maximum and the right winner, rest on three premises about 64-bit arithmetic, because the prover can't follow `pow`, `exp2` or `powi`. **The premises are only tested, and the second and third for only about 20 roots in each float.** For any float and root where they hold:
 - **A fully scored constant's error is its true maximum** over all positive normals, and the named input is the lowest that has it. That goes for the winner, the poorest and yours, and for the error in the note about `--refine`. This needs premises 1 and 2, or none for a root above 2^46.
 - **The winner is the one that trying every constant in full would pick,** and the lowest if several tie. So your constant can't beat it from inside the range. The same goes for the winner in the note about `--refine`. This needs premises 1 and 2, and with `--refine` also 3.
+- A caption says `(infinite error)` exactly when its constant's true maximum is infinite. This needs the same premises as the true maximum.
 - A winner with a finite error gives no NaN or infinity for any positive normal. This needs the same premises as the true maximum.
 
 The proofs cover the search's order, the bisections, where the pieces are cut, the bounds between two inputs that share a guess, and the dropping of many constants at once. The lemmas are in src/lemmas.
@@ -149,5 +151,5 @@ The proofs cover the search's order, the bisections, where the pieces are cut, t
   - The trick, the estimate, the Newton step and the formula for an error.
 - That `--mine` changes nothing about which other constants are dropped or which notes are printed, that the constant on the command line is the one that's scored, and that the `Yours` line prints its score.
 - That most constants are dropped, and that the winner is never 100% off, both in the invented float.
-- The balls' geometry, which shade a proper light gets, their captions, the options, the rest of the summary's text, and the printing of it all. Generated runs are compared in full with what the plain search would print, and a few with the whole reports in test/reports. test/oracle.py checks eight reports for the invented float, seven for half and eight for bfloat16, at least two of each with `--mine`, against a search of its own, which uses 30-digit roots, reads the real floats' bits by Python's `struct`, and drops nothing. test/survey.sh checks that the survey, and 238 odd runs, all in the invented float, match saved checksums, whose scores and winners date from before the search was tuned.
+- The balls' geometry, which shade a proper light gets, the rest of their captions, the options, the rest of the summary's text, and the printing of it all. Generated runs are compared in full with what the plain search would print, and a few with the whole reports in test/reports. test/oracle.py checks eight reports for the invented float, seven for half and eight for bfloat16, at least two of each with `--mine`, against a search of its own, which uses 30-digit roots, reads the real floats' bits by Python's `struct`, and drops nothing. test/survey.sh checks that the survey, and 238 odd runs, all in the invented float, match saved checksums, whose scores and winners date from before the search was tuned.
 - That the widest search takes seconds at most in each float, by test/run.sh.

@@ -143,12 +143,20 @@ pub fn balls(trick: Trick, findings: Findings) -> Picture {
   }
 
   picture.add_line((edit _) => {})
-  picture.add_line((edit line) => {
-    center("winner {hex(findings.winner.magic)}", edit line[..ball.width])
-    center("poorest {hex(findings.poorest.magic)}", edit line[right_column..])
-  })
-
+  picture.add_captions(findings)
   picture
+}
+
+fn Picture.add_captions(edit self, findings: Findings) {
+  claim @size <= @buffer.size and (old self).bytes().is_prefix_of(@bytes())
+  claim old @size + right_column <= @size
+  claim is_honest_caption(@bytes()[old @size..][..ball.width], findings.winner)
+  claim is_honest_caption(@bytes()[old @size..][right_column..], findings.poorest)
+
+  @add_line((edit line) => {
+    draw_caption("winner", findings.winner, edit line[..ball.width])
+    draw_caption("poorest", findings.poorest, edit line[right_column..])
+  })
 }
 
 // `draw` is given a line of spaces, and those that it leaves at the end are dropped.
@@ -161,11 +169,27 @@ fn Picture.add_line(edit self, draw: fn(edit [u8])) {
   @size += 1
 }
 
-fn center(caption: Str, edit line: [u8]) {
+// The tiles only ask for roots of numbers near 1, so a ball can look sound despite any error.
+fn draw_caption(title: Str, score: Score, edit line: [u8]) {
+  proved require every symbol in line { symbol == ' ' }
+  claim is_honest_caption(line, score) and not line.trim_end().is_empty()
+
+  warning = if score.error.is_finite() { "" } else { " (infinite error)" }
+  caption = "{title} {hex(score.magic)}{warning}"
   line[(line.size - caption.size) / 2..][..caption.size].copy_from(caption)
+
+  // The line ends where the caption does, which is in a hex digit unless there's a warning.
+  spec end = (line.size - caption.size) / 2 + caption.size
+  prove line[end - 1] == caption[caption.size - 1]
+  prove if score.error.is_finite() { line[end - 1] is '0'..='9' | 'a'..='f' }
+  prove line.trim_end().size == end
 }
 
-fn hex(magic: u16) -> Text { "0x{magic.hex(4)}" }
+fn hex(magic: u16) -> Text {
+  claim result.bytes.last() is some('0'..='9' | 'a'..='f')
+
+  "0x{magic.hex(4)}"
+}
 
 fn percent(error: RelativeError) -> Text {
   if error.is_finite() { "{(100.0 * error).to_fixed(4)}%" } else { "infinite" }

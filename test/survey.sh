@@ -18,5 +18,5 @@ survey() {
 odd_roots="1 2 3 127 128 1000 2047 2048 2049 5000 30719 30720 100000 1000000000 1000000000000
   100000000000000000 9223372036854775807"
 
-test "$(survey "$(seq 100)" "2048 65535")" = "1018755604 756336"
-test "$(survey "$odd_roots" "0 1 77 2048 9000 20000 65535")" = "2542450346 453683"
+test "$(survey "$(seq 100)" "2048 65535")" = "3401338315 758154"
+test "$(survey "$odd_roots" "0 1 77 2048 9000 20000 65535")" = "2686197352 454115"

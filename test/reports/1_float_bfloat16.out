@@ -29,4 +29,4 @@ Note      the winner is 100% or more off for some input, so don't use it
 
 
 
-             winner 0x7e75                          poorest 0x7e75
+    winner 0x7e75 (infinite error)          poorest 0x7e75 (infinite error)

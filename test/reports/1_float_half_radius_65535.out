@@ -28,4 +28,4 @@ Note      the winner is 100% or more off for some input, so don't use it
               * *                             ?       ? ?
        **     **                               ??     ??           ?       ?  ?
 
-             winner 0x7bff                          poorest 0x0000
+             winner 0x7bff                  poorest 0x0000 (infinite error)

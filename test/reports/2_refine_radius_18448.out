@@ -27,4 +27,4 @@ Poorest   0x176c, worst error infinite at x = 0.2320556640625
               . .                             ?       ? ?
        ..     ..                               ??     ??           ?       ?  ?
 
-             winner 0x5f75                          poorest 0x176c
+             winner 0x5f75                  poorest 0x176c (infinite error)

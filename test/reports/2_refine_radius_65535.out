@@ -27,4 +27,4 @@ Poorest   0x0000, worst error infinite at x = 0.0078125
               . .                             ?       ? ?
        ..     ..                               ??     ??           ?       ?  ?
 
-             winner 0x5f75                          poorest 0x0000
+             winner 0x5f75                  poorest 0x0000 (infinite error)

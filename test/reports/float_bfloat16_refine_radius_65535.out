@@ -27,4 +27,4 @@ Poorest   0x0000, worst error infinite at x = 1.1754943508222875e-38
               . .                             ?       ? ?
        ..     ..                               ??     ??           ?       ?  ?
 
-             winner 0x5f38                          poorest 0x0000
+             winner 0x5f38                  poorest 0x0000 (infinite error)
