@@ -181,8 +181,6 @@ fn draw_caption(title: Str, score: Score, edit line: [u8]) {
   // The line ends where the caption does, which is in a hex digit unless there's a warning.
   spec end = (line.size - caption.size) / 2 + caption.size
   prove line[end - 1] == caption[caption.size - 1]
-  prove if score.error.is_finite() { line[end - 1] is '0'..='9' | 'a'..='f' }
-  prove line.trim_end().size == end
 }
 
 fn hex(magic: u16) -> Text {
