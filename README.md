@@ -102,9 +102,9 @@ Other searches can get the note too, such as `300 --float bfloat16 --refine --ra
 - **The balls** (src/ball.stet) are lit by a lamp whose light falls off as the reciprocal nth root of the squared distance, worked out by the trick. A constant that's too small dims the tiles, and the spots that they throw on the wall. A tile whose light is infinite, NaN or negative is drawn as `?`, and so are its spots. Any other light has a shade, however bright it is. The tiles only ask for roots of numbers near 1, so a ball can look sound though its constant gives NaN or infinity elsewhere. Whenever its worst error is infinite, its caption says so, as in `poorest 0x7750 (infinite error)`. The balls' geometry is worked out at build time.
 
 ## Speed
-In the invented float, a survey of roots 1 to 100, with and without `--refine`, at the default radius and over all 65,536 constants, is 400 runs. They take about 0.1 s in all, and over half of that is starting the processes. A run needs about 340 KB. The slowest that we've timed, about 3 ms, has a root above 2^46, where no bound can tell the inputs apart and each is measured.
+In the invented float, a survey of roots 1 to 100, with and without `--refine`, at the default radius and over all 65,536 constants, is 400 runs. They take about 0.1 s in all, and over half of that is starting the processes. A run needs about 340 KB. The slowest that we've timed, under 10 ms, has a root above 2^46, where no bound can tell the inputs apart and each is measured. With `--refine`, a run makes two searches, one with the step and one without.
 
-Half takes about as long. bfloat16 has 254 exponents to cut its inputs at, and takes a few times longer. Its slowest that we've timed is `1 --float bfloat16 --refine --radius 65535`, at about 0.2 s.
+Half takes about as long. bfloat16 has 254 exponents to cut its inputs at, and takes a few times longer. Its slowest that we've timed is `1 --float bfloat16 --refine`, at about 0.3 s.
 
 ## What's proved
 The proofs are the same for all three floats, and cover every root and range, with or without `--refine` and `--mine`.
@@ -131,8 +131,7 @@ They share these limits:
 The two main promises, the true maximum and the right winner, rest on three premises about 64-bit arithmetic, because the prover can't follow `pow`, `exp2` or `powi`. **The premises are only tested, and the second and third for only about 20 roots in each float.** For any float and root where they hold:
 - **A fully scored constant's error is its true maximum** over all positive normals, and the named input is the lowest that has it. That goes for the winner, the poorest and yours, and for the error in the note about `--refine`. This needs premises 1 and 2, or none for a root above 2^46.
 - **The winner is the one that trying every constant in full would pick,** and the lowest if several tie. So your constant can't beat it from inside the range. The same goes for the winner in the note about `--refine`. This needs premises 1 and 2, and with `--refine` also 3.
-- A caption says `(infinite error)` exactly when its constant's true maximum is infinite. This needs the same premises as the true maximum.
-- A winner with a finite error gives no NaN or infinity for any positive normal. This needs the same premises as the true maximum.
+- A winner with a finite error gives no NaN or infinity for any positive normal, and a caption says `(infinite error)` exactly when its constant's true maximum is infinite. These need the same premises as the true maximum.
 
 The proofs cover the search's order, the bisections, where the pieces are cut, the bounds between two inputs that share a guess, and the dropping of many constants at once. The lemmas are in src/lemmas.
 
