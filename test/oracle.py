@@ -11,6 +11,7 @@ import re
 import struct
 import subprocess
 from decimal import Decimal, getcontext
+from functools import cache
 from operator import truediv
 
 getcontext().prec = 30
@@ -40,9 +41,18 @@ class Float:
             bits += 1
         return math.copysign(self.values[bits], number)
 
+    @cache
+    def roots(self, root):
+        return [float((-log / root).exp()) for log in self.logs]
+
+    @cache
+    def quotients(self, root):
+        return [bits // root for bits in self.normals]
+
     def answers(self, root, is_refined, magic):
         values = self.values
-        guesses = [values[(magic - bits // root) & 0xFFFF] for bits in self.normals]
+        # There are 2^16 values, so a negative index wraps just as the subtraction does.
+        guesses = [values[magic - quotient] for quotient in self.quotients(root)]
         if not is_refined:
             return guesses
         return [
@@ -73,11 +83,10 @@ def check(layout, root, radius, is_refined=False, mine=None):
     low, high = (int(end, 16) for end in re.search(r"Range +(\w+) to (\w+)", output).groups())
     assert high - low == 2 * radius, output
 
-    roots = [float((-log / root).exp()) for log in layout.logs]
-
     def ratios(magic, has_step=is_refined):
-        return list(map(truediv, layout.answers(root, has_step, magic), roots))
+        return list(map(truediv, layout.answers(root, has_step, magic), layout.roots(root)))
 
+    @cache
     def worst_error(magic, has_step=is_refined):
         found = ratios(magic, has_step)
         return max(max(found) - 1, 1 - min(found))
