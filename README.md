@@ -60,6 +60,8 @@ Note      without --refine, 0x3fcb does better, at 3.3233%
 
 At the default radius, that first happens for a root of 77 in bfloat16, 382 in half and 3,801 in the invented float. The rest of the report is still the refined search's.
 
+A note doesn't change the exit code, which is 0 for every report.
+
 ## Scoring your own constant
 `--mine` takes any 16-bit constant, as `0x` and one to four hex digits, and scores it in full for the same root, float and step as the others. The summary of `tmp/main --float half --mine 0x5a00` ends with:
 
