@@ -7,12 +7,13 @@ import ./scorer { Score }
 
 fn with_tool(scene: fn()) { scenarios.run(main, autostart: false, scene) }
 
-const default_output: [u8] = embed "../test/default.out"
 const saved_reports = embed "../test/reports/"
 
-// The report for `3 --radius 5` is saved as 3_radius_5.out.
+// The report for `3 --radius 5` is saved as 3_radius_5.out, and that for no arguments as
+// default.out.
 fn expect_saved_report(command: Str) {
-  name = command.replace("--", "").replace(" ", "_") + ".out"
+  words = command.replace("--", "").replace("=", " ").words().list()
+  name = if words.is_empty() { "default.out" } else { words.join("_") + ".out" }
   (_, saved) = saved_reports.first_where(file => file.0 == name) else panic("no report is saved")
   expect run_command(command) == CommandResult { stdout: saved.utf8_lossy() }
 }
@@ -26,9 +27,11 @@ fn printed_ball(output: Str, first_column: Int) -> List<Text> {
 }
 
 test "by default, it searches for a reciprocal square root" with scenarios {
-  with_tool(() => {
-    expect run_command("") == CommandResult { stdout: default_output.utf8_lossy() }
-  })
+  with_tool(() => expect_saved_report(""))
+}
+
+test "the root may be as large as 2^63 - 1" with scenarios {
+  with_tool(() => expect_saved_report("9223372036854775807 --radius 200"))
 }
 
 test "the winner lights the left ball, and the poorest the right" with scenarios {
@@ -94,8 +97,14 @@ test "everything in the report follows the chosen float" with scenarios {
   with_tool(() => expect_saved_report(command))
 }
 
-test "a useless winner gets a warning, after any note about the edge" with scenarios {
-  command = each("1 --float half --radius 65535", "1 --float bfloat16")
+test "a useless winner gets a warning, after any other note" with scenarios {
+  command = each(
+    "1 --float half --radius 65535",
+    "1 --float bfloat16",
+    "1 --float half --refine --radius 5 --mine 0x7000",
+    "1 --float bfloat16 --refine --radius 200",
+  )
+
   with_tool(() => expect_saved_report(command))
 }
 
@@ -129,6 +138,7 @@ test "my constant gets a line, and is counted once, inside the range or outside"
     "--mine 0x5F80 2 --refine",
     "1 --radius 5 --mine 0x7f50",
     "1 --radius 100 --mine 0x7fc0",
+    "--mine 0x677c",
   )
 
   with_tool(() => expect_saved_report(command))
@@ -358,5 +368,6 @@ test "other spellings still work, through the general parser" with scenarios {
   with_tool(() => {
     expect run_command("--radius=9 -- 3") == run_command("3 --radius 9")
     expect run_command("--float=bfloat16") == run_command("--float bfloat16")
+    expect_saved_report("--radius=9 --float=half --mine=0x1 --mine=0x4F00 -- 3")
   })
 }
