@@ -1,29 +1,14 @@
 import cli
 import system { Setting, Stdout }
 import ./float16 { Float }
+import ./hex { Hex }
+import ./picture
 import ./report
 import ./scorer { Scorer }
 import ./search { Range, search }
 import ./trick { Root, Trick }
 
 type Radius = Int where it >= 0, "must be 0 or more"
-
-// A constant as the command line spells it, which is `0x` and one to four hex digits.
-data Hex { magic: u16 }
-
-Hex is Shown {
-  fn text(self) -> Text { "0x{@magic.hex(4)}" }
-}
-
-Hex is FromText {
-  misfit = "must be 0x and one to four hex digits"
-
-  fn read(text: Str) -> Hex? {
-    digits = try text.strip_prefix("0x")
-    if digits.size > 4 { return none }
-    Hex { magic: u16(try digits.parse_digits(16)) }
-  }
-}
 
 // Searches for the magic constant that best approximates x^(-1/ROOT) in a 16-bit float,
 // and lights two disco balls with the best and the poorest that it scored.
@@ -53,7 +38,7 @@ fn main() -> u8 {
     }
   }
 
-  claim before report.balls(shown_trick, shown) {
+  claim before picture.balls(shown_trick, shown) {
     any report.summary(summarized_trick, _, summarized, _) returned _ {
       summarized_trick == shown_trick and identical(summarized, shown)
     }
@@ -82,7 +67,7 @@ fn main() -> u8 {
 
   Console.print(report.summary(trick, range, findings, unrefined_winner))
   Console.print("")
-  Stdout.write(report.balls(trick, findings).bytes())
+  Stdout.write(picture.balls(trick, findings).bytes())
   0
 }
 

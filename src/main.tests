@@ -192,13 +192,6 @@ test "my constant has to be 0x and one to four hex digits" with scenarios {
   })
 }
 
-test "every 16-bit constant can be given, in either case, with or without leading zeros" {
-  for magic in u16(0)..=0xffff {
-    expect Hex.read("0x{magic.hex(1)}") == Hex { magic }
-    expect Hex.read("0x{magic.hex(4).upper_ascii()}") == Hex { magic }
-  }
-}
-
 test "the help lists --mine" with scenarios {
   with_tool(() => { expect run_command("--help").stdout.contains("--mine HEX") })
 }
