@@ -1,10 +1,6 @@
 // How a constant is spelled, in the report and on the command line.
 
-pub fn hex(magic: u16) -> Text {
-  claim result.bytes.last() is some('0'..='9' | 'a'..='f')
-
-  "0x{magic.hex(4)}"
-}
+pub fn hex(magic: u16) -> Text { "0x{magic.hex(4)}" }
 
 // A constant as the command line spells it, which is `0x` and one to four hex digits.
 pub data Hex { magic: u16 }

@@ -44,12 +44,16 @@ fn main() -> u8 {
     }
   }
 
-  // The winner is compared with that of the same range, searched without the Newton step.
+  // A refined winner, and no other, is compared with that of the same range without the step.
   claim before report.summary(shown_trick, shown_range, _, rival) {
-    any search(scorer, searched, _) returned found {
-      scorer.trick == Trick { ..shown_trick, is_refined: false }
-        and searched == shown_range
-        and identical(found.winner, rival)
+    if not shown_trick.is_refined {
+      rival is none
+    } else {
+      any search(scorer, searched, _) returned found {
+        scorer.trick == Trick { ..shown_trick, is_refined: false }
+          and searched == shown_range
+          and identical(rival, some(found.winner))
+      }
     }
   }
 
@@ -62,7 +66,7 @@ fn main() -> u8 {
   unrefined_winner = if trick.is_refined {
     search(Scorer.new(Trick { ..trick, is_refined: false }), range).winner
   } else {
-    findings.winner
+    none
   }
 
   Console.print(report.summary(trick, range, findings, unrefined_winner))

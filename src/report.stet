@@ -9,50 +9,59 @@ import ./trick { RelativeError, Trick }
 // summary grows in one block.
 const usual_summary_size = 512
 
-const edge_note =
-  "\nNote      the winner is at the range's edge, so a larger --radius may do better"
+// What a reader is told after the figures.
+type Note = winner_at_edge | better_without_step(Score) | useless_winner
 
-const useless_note = "\nNote      the winner is 100% or more off for some input, so don't use it"
+fn Note.line(self) -> Text {
+  // It's one whole line.
+  claim result.starts_with("\nNote") and not result.bytes[1..].has('\n')
 
-fn refine_note(unrefined_winner: Score) -> Text {
-  // It ends in a percentage or "infinite", so it can't be taken for either of the other notes.
-  claim result.bytes.last() is some('%' | 'e')
-
-  (magic, error) = (hex(unrefined_winner.magic), percent(unrefined_winner.error))
-  "\nNote      without --refine, {magic} does better, at {error}"
+  match self {
+    :winner_at_edge =>
+      "\nNote      the winner is at the range's edge, so a larger --radius may do better"
+    :better_without_step(rival) =>
+      "\nNote      without --refine, {hex(rival.magic)} does better, at {percent(rival.error)}"
+    :useless_winner => "\nNote      the winner is 100% or more off for some input, so don't use it"
+  }
 }
 
-// `unrefined_winner` is the range's winner without the Newton step. For a trick that takes no step,
-// that's the findings' own.
-pub fn summary(trick: Trick, range: Range, findings: Findings, unrefined_winner: Score) -> Text {
-  // Its last line says not to use the winner exactly when that's 100% or more off.
-  claim result.ends_with(useless_note) == (findings.winner.error >= 1.0)
-
-  // Apart from that line, it ends by naming the unrefined winner exactly when that has less error.
-  spec warning = if findings.winner.error >= 1.0 { useless_note } else { "" }
-  spec is_beaten = unrefined_winner.error < findings.winner.error
-  claim result.ends_with(refine_note(unrefined_winner) + warning) == is_beaten
-
-  // Apart from those two, it ends with the note about the edge exactly when the winner is the
-  // range's lowest or highest constant.
-  spec advice = if is_beaten { refine_note(unrefined_winner) } else { "" }
-  claim result.ends_with(edge_note + advice + warning)
-    == [range.low, range.high].has(findings.winner.magic)
-
-  var text = figures(trick, range, findings)
-  if findings.winner.magic == range.low or findings.winner.magic == range.high {
-    text.add(edge_note)
+// The lines of the notes that are due, in their order.
+spec fn due_notes(range: Range, winner: Score, unrefined_winner: Score?) -> [u8] {
+  edge = if [range.low, range.high].has(winner.magic) { Note.winner_at_edge.line() } else { "" }
+  advice = if unrefined_winner is some(rival) and rival.error < winner.error {
+    Note.better_without_step(rival).line()
+  } else {
+    ""
   }
 
-  if unrefined_winner.error < findings.winner.error { text.add(refine_note(unrefined_winner)) }
-  if findings.winner.error >= 1.0 { text.add(useless_note) }
+  warning = if winner.error >= 1.0 { Note.useless_winner.line() } else { "" }
+  edge.bytes + advice.bytes + warning.bytes
+}
+
+// `unrefined_winner` is the range's winner without the Newton step, if the trick takes that step.
+pub fn summary(trick: Trick, range: Range, findings: Findings, unrefined_winner: Score?) -> Text {
+  // After the poorest's line come the notes that are due, and nothing else.
+  spec notes = due_notes(range, findings.winner, unrefined_winner)
+  claim result.ends_with(notes)
+  claim last_line(result.bytes[..result.size - notes.size]).starts_with("Poorest")
+
+  winner = findings.winner
+  var text = figures(trick, range, findings)
+  if winner.magic == range.low or winner.magic == range.high {
+    text.add(Note.winner_at_edge.line())
+  }
+
+  if unrefined_winner is some(rival) and rival.error < winner.error {
+    text.add(Note.better_without_step(rival).line())
+  }
+
+  if winner.error >= 1.0 { text.add(Note.useless_winner.line()) }
   text
 }
 
 // The summary's lines before any notes.
 fn figures(trick: Trick, range: Range, findings: Findings) -> Text {
-  // It ends in a number, so it can't end as a note does by chance.
-  claim result.bytes.last() is some(last) and last is not 'r' | '%' | 'e' | 't'
+  claim last_line(result).starts_with("Poorest")
 
   refinement = if trick.is_refined { ", then one Newton step in 64 bits" } else { "" }
   float = trick.float
@@ -80,10 +89,16 @@ fn figures(trick: Trick, range: Range, findings: Findings) -> Text {
 }
 
 fn add_score(edit text: Text, title: Str, float: Float, score: Score) {
+  claim if not title.has('\n') { last_line(text).starts_with(title) }
+
   text.add("\n{title}   {hex(score.magic)}, worst error {percent(score.error)} at x = ")
   text.add_f64(float.decode(score.worst_input))
 }
 
+spec fn last_line(text: [u8]) -> [u8] { text[(text.find_last('\n') else -1) + 1..] }
+
 fn percent(error: RelativeError) -> Text {
+  claim not result.has('\n')
+
   if error.is_finite() { "{(100.0 * error).to_fixed(4)}%" } else { "infinite" }
 }

@@ -5,7 +5,7 @@ test "the warning goes by the unrounded error, and exactly 100% gets it" {
   (error, is_warned) = each((1.0.nextafter(0.0), false), (1.0, true))
   score = Score { magic: 1, error, worst_input: 0x4000 }
   findings = Findings { winner: score, poorest: score, finishers: [score] }
-  text = summary(Trick { root: 2 }, Range { low: 0, high: 2 }, findings, score)
+  text = summary(Trick { root: 2 }, Range { low: 0, high: 2 }, findings, none)
   expect text.contains("worst error 100.0000%") and text.contains("don't use it") == is_warned
 }
 
