@@ -1,9 +1,8 @@
 // These tests run the real main on a simulated machine.
 import server/scenarios { CommandResult, run_command }
-import ./ball { Ball }
+import ./ball
 import ./float16 { Float }
 import ./plain
-import ./scorer { Score }
 
 fn with_tool(scene: fn()) { scenarios.run(main, autostart: false, scene) }
 
@@ -16,6 +15,14 @@ fn expect_saved_report(command: Str) {
   name = if words.is_empty() { "default.out" } else { words.join("_") + ".out" }
   (_, saved) = saved_reports.first_where(file => file.0 == name) else panic("no report is saved")
   expect run_command(command) == CommandResult { stdout: saved.utf8_lossy() }
+}
+
+fn expect_plain_report(trick: Trick, radius: Int, mine: u16?) {
+  own = if mine is some(magic) { "--mine 0x{magic.hex(1)}" } else { "" }
+  refine = if trick.is_refined { "--refine" } else { "" }
+  command = "{own} {trick.root} --float {trick.float.name} --radius {radius} {refine}"
+  lines = run_command(command).stdout.lines().map(line => Text(line))
+  expect lines == plain.report(trick, radius, mine)
 }
 
 // Returns the rows of one ball from the program's output.
@@ -39,10 +46,8 @@ test "the winner lights the left ball, and the poorest the right" with scenarios
   with_tool(() => {
     output = run_command("3 --refine").stdout
     expect output.contains("Winner    0x54cd") and output.contains("Poorest   0x4ce0")
-    expect printed_ball(output, 0)
-      == plain.rows(Ball.new(trick.float, input => trick.apply(0x54cd, input)))
-    expect printed_ball(output, ball.width + 1)
-      == plain.rows(Ball.new(trick.float, input => trick.apply(0x4ce0, input)))
+    expect printed_ball(output, 0) == plain.ball_rows(trick, 0x54cd)
+    expect printed_ball(output, ball.width + 1) == plain.ball_rows(trick, 0x4ce0)
   })
 }
 
@@ -152,13 +157,12 @@ test "my constant isn't counted again if it's the winner or the poorest" with sc
 test "if my constant is the worst, it's the poorest, and lights the right ball" with scenarios {
   (trick, magic) = (Trick { root: 2 }, each(u16(0), 0x5000, 0x677c, 0xffff))
   score = plain.score(trick, magic)
-  line = plain_score_line(trick.float, score)
+  line = plain.score_line(trick.float, score)
   with_tool(() => {
     output = run_command("--mine 0x{magic.hex(1)}").stdout
     expect output.contains("\nYours     {line}\nPoorest   {line}\n\n")
-    expect output.ends_with(plain_caption("poorest", score) + "\n")
-    expect printed_ball(output, ball.width + 1)
-      == plain.rows(Ball.new(trick.float, input => trick.apply(magic, input)))
+    expect output.ends_with(plain.caption("poorest", score) + "\n")
+    expect printed_ball(output, ball.width + 1) == plain.ball_rows(trick, magic)
   })
 }
 
@@ -196,92 +200,6 @@ test "the help lists --mine" with scenarios {
   with_tool(() => { expect run_command("--help").stdout.contains("--mine HEX") })
 }
 
-fn plain_percent(error: F64) -> Text {
-  if error.is_finite() { "{(error * 100.0).to_fixed(4)}%" } else { "infinite" }
-}
-
-fn plain_score_line(float: Float, score: Score) -> Text {
-  error = plain_percent(score.error)
-  "0x{score.magic.hex(4)}, worst error {error} at x = {float.decode(score.worst_input)}"
-}
-
-table plain_layout(float: Float) -> Str {
-  :invented => "1 sign, 4 exponent and 11 mantissa bits, bias 8"
-  :half     => "half: 1 sign, 5 exponent and 10 mantissa bits, bias 15"
-  :bfloat16 => "bfloat16: 1 sign, 8 exponent and 7 mantissa bits, bias 127"
-}
-
-// These lines have all that a reader needs in order to get the same errors in their own code.
-fn plain_heading(trick: Trick) -> List<Text> {
-  step = if trick.is_refined { ", then one Newton step in 64 bits" } else { "" }
-  [
-    "Target    x^(-1/{trick.root}), guessed as magic - bits(x) / {trick.root}{step}",
-    "Float     {plain_layout(trick.float)}",
-    "Inputs    all {trick.float.normal_count().with_commas()} positive normals",
-  ]
-}
-
-// It's centered under a ball, or else half a column to the left.
-fn plain_caption(title: Str, score: Score) -> Text {
-  var caption = "{title} 0x{score.magic.hex(4)}"
-  if score.error == F64.infinity() { caption.add(" (infinite error)") }
-  " ".repeat((ball.width - caption.size) / 2) + caption
-}
-
-fn plain_winner(finishers: [Score]) -> Score {
-  finishers.sorted_by(score => (score.error, score.magic))[0]
-}
-
-// Returns all that the program should print, by way of the plain search.
-fn plain_lines(trick: Trick, radius: Int, mine: u16? = none) -> List<Text> {
-  center = trick.estimate()
-  (low, high) = (max(center - radius, 0), min(center + radius, 0xffff))
-  var finishers = plain.finishers(trick, u16(low), u16(high))
-  winner = plain_winner(finishers)
-  var candidates = Set.of(plain.coarse_to_fine(u16(low), u16(high))), yours = List<Text>()
-  if mine is some(magic) {
-    score = plain.score(trick, magic)
-    candidates.add(magic)
-    finishers.push_unique(score)
-    yours.push("Yours     {plain_score_line(trick.float, score)}")
-  }
-
-  poorest = finishers.sorted_by(score => (-score.error, score.magic))[0]
-  tried = candidates.size.with_noun("constant")
-  dropped = (candidates.size - finishers.size).with_commas()
-  left = plain.rows(Ball.new(trick.float, input => trick.apply(winner.magic, input)))
-  right = plain.rows(Ball.new(trick.float, input => trick.apply(poorest.magic, input)))
-  var summary: List<Text> = [
-    "Range     0x{low.hex(4)} to 0x{high.hex(4)}, around the estimate 0x{center.hex(4)}",
-    "Tried     {tried}: {finishers.size.with_commas()} fully scored, {dropped} dropped",
-    "Winner    {plain_score_line(trick.float, winner)}",
-  ]
-
-  summary.append(yours)
-  summary.push("Poorest   {plain_score_line(trick.float, poorest)}")
-  if not (low < winner.magic < high) {
-    summary.push("Note      the winner is at the range's edge, so a larger --radius may do better")
-  }
-
-  if trick.is_refined {
-    rival = plain_winner(plain.finishers(Trick { ..trick, is_refined: false }, u16(low), u16(high)))
-    if rival.error < winner.error {
-      (magic, error) = (rival.magic.hex(4), plain_percent(rival.error))
-      summary.push("Note      without --refine, 0x{magic} does better, at {error}")
-    }
-  }
-
-  if not (winner.error < 1.0) {
-    summary.push("Note      the winner is 100% or more off for some input, so don't use it")
-  }
-
-  balls = List.filled_by(ball.height, row => Text("{left[row]} {right[row]}".trim_end()))
-  captions =
-    plain_caption("winner", winner).pad_end(ball.width + 1) + plain_caption("poorest", poorest)
-
-  plain_heading(trick) + summary + [""] + balls + ["", captions]
-}
-
 test "the whole report is the plain search's, for any root" (seed: u64) with scenarios {
   set_time_limit(120s)
   (trick, magic) = plain.any_trick_and_magic(seed, each(Float.all))
@@ -290,24 +208,13 @@ test "the whole report is the plain search's, for any root" (seed: u64) with sce
   // every input for each. The saved reports have wider searches of those.
   all_tie = trick.root == 1 and trick.float is not :invented
   radius = [0, 1, 30, 700, 2048][magic % if all_tie { 3 } else { 5 }]
-  refine = if trick.is_refined { "--refine" } else { "" }
-  command = "{trick.root} --float {trick.float.name} --radius {radius} {refine}"
-  with_tool(() => {
-    lines = run_command(command).stdout.lines().map(line => Text(line))
-    expect lines == plain_lines(trick, radius)
-  })
+  with_tool(() => expect_plain_report(trick, radius, none))
 }
 
 test "it's the plain search's with any constant of mine, too" (seed: u64) with scenarios {
   set_time_limit(120s)
   (trick, magic) = plain.any_trick_and_magic(seed, each(Float.all))
-  radius = [0, 1, 8, 30][seed % 4]
-  refine = if trick.is_refined { "--refine" } else { "" }
-  command = "{trick.root} --float {trick.float.name} --radius {radius} {refine}"
-  with_tool(() => {
-    lines = run_command("--mine 0x{magic.hex(1)} {command}").stdout.lines().map(line => Text(line))
-    expect lines == plain_lines(trick, radius, magic)
-  })
+  with_tool(() => expect_plain_report(trick, [0, 1, 8, 30][seed % 4], magic))
 }
 
 test "with a radius of 0, the estimate is both the winner and the poorest" with scenarios {

@@ -80,6 +80,103 @@ pub fn rows(lit: Ball) -> List<Text> {
   })
 }
 
+pub fn ball_rows(trick: Trick, magic: u16) -> List<Text> {
+  rows(Ball.new(trick.float, input => trick.apply(magic, input)))
+}
+
+fn percent(error: F64) -> Text {
+  if error.is_finite() { "{(error * 100.0).to_fixed(4)}%" } else { "infinite" }
+}
+
+pub fn score_line(float: Float, shown: Score) -> Text {
+  error = percent(shown.error)
+  "0x{shown.magic.hex(4)}, worst error {error} at x = {float.decode(shown.worst_input)}"
+}
+
+table float_description(float: Float) -> Str {
+  :invented => "1 sign, 4 exponent and 11 mantissa bits, bias 8"
+  :half     => "half: 1 sign, 5 exponent and 10 mantissa bits, bias 15"
+  :bfloat16 => "bfloat16: 1 sign, 8 exponent and 7 mantissa bits, bias 127"
+}
+
+// These lines have all that a reader needs in order to get the same errors in their own code.
+fn heading(trick: Trick) -> List<Text> {
+  step = if trick.is_refined { ", then one Newton step in 64 bits" } else { "" }
+  [
+    "Target    x^(-1/{trick.root}), guessed as magic - bits(x) / {trick.root}{step}",
+    "Float     {float_description(trick.float)}",
+    "Inputs    all {trick.float.normal_count().with_commas()} positive normals",
+  ]
+}
+
+// It's centered under a ball, or else half a column to the left.
+pub fn caption(title: Str, shown: Score) -> Text {
+  var text = "{title} 0x{shown.magic.hex(4)}"
+  if shown.error == F64.infinity() { text.add(" (infinite error)") }
+  " ".repeat((ball.width - text.size) / 2) + text
+}
+
+fn best_of(scores: [Score]) -> Score { scores.sorted_by(found => (found.error, found.magic))[0] }
+
+pub fn poorest_of(scores: [Score]) -> Score {
+  scores.sorted_by(found => (-found.error, found.magic))[0]
+}
+
+fn notes(trick: Trick, low: u16, high: u16, best: Score) -> List<Text> {
+  var lines = List<Text>()
+  if not (low < best.magic < high) {
+    lines.push("Note      the winner is at the range's edge, so a larger --radius may do better")
+  }
+
+  if trick.is_refined {
+    rival = best_of(finishers(Trick { ..trick, is_refined: false }, low, high))
+    if rival.error < best.error {
+      (magic, error) = (rival.magic.hex(4), percent(rival.error))
+      lines.push("Note      without --refine, 0x{magic} does better, at {error}")
+    }
+  }
+
+  if not (best.error < 1.0) {
+    lines.push("Note      the winner is 100% or more off for some input, so don't use it")
+  }
+
+  lines
+}
+
+fn picture(trick: Trick, best: Score, poorest: Score) -> List<Text> {
+  (left, right) = (ball_rows(trick, best.magic), ball_rows(trick, poorest.magic))
+  balls = List.filled_by(ball.height, row => Text("{left[row]} {right[row]}".trim_end()))
+  balls + ["", caption("winner", best).pad_end(ball.width + 1) + caption("poorest", poorest)]
+}
+
+// Returns all the lines that the program should print.
+pub fn report(trick: Trick, radius: Int, mine: u16?) -> List<Text> {
+  center = trick.estimate()
+  (low, high) = (u16(max(center - radius, 0)), u16(min(center + radius, 0xffff)))
+  var scored = finishers(trick, low, high)
+  best = best_of(scored)
+  var candidates = Set.of(coarse_to_fine(low, high)), yours = List<Text>()
+  if mine is some(magic) {
+    own = score(trick, magic)
+    candidates.add(magic)
+    scored.push_unique(own)
+    yours.push("Yours     {score_line(trick.float, own)}")
+  }
+
+  poorest = poorest_of(scored)
+  tried = candidates.size.with_noun("constant")
+  dropped = (candidates.size - scored.size).with_commas()
+  var figures: List<Text> = [
+    "Range     0x{low.hex(4)} to 0x{high.hex(4)}, around the estimate 0x{center.hex(4)}",
+    "Tried     {tried}: {scored.size.with_commas()} fully scored, {dropped} dropped",
+    "Winner    {score_line(trick.float, best)}",
+  ]
+
+  figures.append(yours)
+  figures.push("Poorest   {score_line(trick.float, poorest)}")
+  heading(trick) + figures + notes(trick, low, high, best) + [""] + picture(trick, best, poorest)
+}
+
 // Generated roots are mostly tiny or huge, and generated constants mostly wild. This picks a root
 // of any number of bits, and more often than not a constant that's close to its estimate.
 pub fn any_trick_and_magic(seed: u64, float: Float) -> (Trick, u16) {

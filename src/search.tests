@@ -75,7 +75,7 @@ fn expect_mine_is_added(trick: Trick, range: Range, magic: u16) {
   expect findings.finishers
     == if without.finishers.has(score) { without.finishers } else { without.finishers + [score] }
 
-  expect findings.poorest == findings.finishers.sorted_by(found => (-found.error, found.magic))[0]
+  expect findings.poorest == plain.poorest_of(findings.finishers)
 }
 
 test "my constant is fully scored once, wherever it is, and drops no other" {
