@@ -1,16 +1,17 @@
-// These tests run the real main on a simulated machine.
+// These tests run the real main on a simulated machine, and check its reports. Those of the command
+// line are in options.tests.
 import server/scenarios { CommandResult, run_command }
 import ./ball
 import ./float16 { Float }
 import ./plain
 
-fn with_tool(scene: fn()) { scenarios.run(main, autostart: false, scene) }
+pub fn with_tool(scene: fn()) { scenarios.run(main, autostart: false, scene) }
 
 const saved_reports = embed "../test/reports/"
 
 // The report for `3 --radius 5` is saved as 3_radius_5.out, and that for no arguments as
 // default.out.
-fn expect_saved_report(command: Str) {
+pub fn expect_saved_report(command: Str) {
   words = command.replace("--", "").replace("=", " ").words().list()
   name = if words.is_empty() { "default.out" } else { words.join("_") + ".out" }
   (_, saved) = saved_reports.first_where(file => file.0 == name) else panic("no report is saved")
@@ -59,6 +60,14 @@ test "a constant whose light is infinite doesn't outshine the winner" with scena
 test "a caption warns of an infinite error, whether or not its ball has a ?" with scenarios {
   command = each("1 --float bfloat16 --radius 0", "382 --float half --refine --mine 0x7c20")
   with_tool(() => expect_saved_report(command))
+}
+
+test "with a radius of 0, the estimate is both the winner and the poorest" with scenarios {
+  with_tool(() => {
+    output = run_command("3 --radius 0").stdout
+    expect output.contains("1 constant: 1 fully scored, 0 dropped")
+    expect output.contains("Winner    0x54e0") and output.contains("Poorest   0x54e0")
+  })
 }
 
 test "a winner at either end of the range gets one note, even if nothing beats it" with scenarios {
@@ -113,30 +122,6 @@ test "a useless winner gets a warning, after any other note" with scenarios {
   with_tool(() => expect_saved_report(command))
 }
 
-test "the invented float is the default" with scenarios {
-  command = each("", "1 --refine", "3 --radius 5")
-  with_tool(() => {
-    expect run_command("{command} --float invented") == run_command(command)
-  })
-}
-
-test "a radius that's given is used, even if it's another float's default" with scenarios {
-  with_tool(() => {
-    expect run_command("--float half --radius 2048").stdout.contains("4,097 constants")
-    expect run_command("--radius 2048 --float bfloat16").stdout.contains("4,097 constants")
-    expect run_command("--radius=128 --float=invented").stdout.contains("257 constants")
-  })
-}
-
-test "an unknown float is refused with a list of the three, which the help has too" with scenarios {
-  name = each("invented", "half", "bfloat16")
-  with_tool(() => {
-    result = run_command("--float float32")
-    expect result.exit_code == 2 and result.stdout == "" and result.stderr.contains(name)
-    expect run_command("--help").stdout.contains(name)
-  })
-}
-
 test "my constant gets a line, and is counted once, inside the range or outside" with scenarios {
   command = each(
     "--float half --mine 0x5a00",
@@ -166,40 +151,6 @@ test "if my constant is the worst, it's the poorest, and lights the right ball" 
   })
 }
 
-test "if I give two constants, the last counts" with scenarios {
-  command = each("--mine 0x1 --mine 0x5a00", "--mine=0x1 --mine=0x5A00", "--mine 0x --mine 0x5a00")
-  with_tool(() => { expect run_command(command) == run_command("--mine 0x5a00") })
-}
-
-test "my constant has to be 0x and one to four hex digits" with scenarios {
-  value = each(
-    "5f37",
-    "0x10000",
-    "0x00001",
-    "0x",
-    "0X5f37",
-    "0x5g",
-    "0x+1",
-    "0x-1",
-    "-0x1",
-    "0x1_0",
-    "0x0x1",
-    "0xé",
-    "",
-    "--refine",
-    "0x1 --mine 0x",
-  )
-
-  with_tool(() => {
-    result = run_command("--mine {value}")
-    expect result.exit_code == 2 and result.stdout == "" and result.stderr.contains("--mine")
-  })
-}
-
-test "the help lists --mine" with scenarios {
-  with_tool(() => { expect run_command("--help").stdout.contains("--mine HEX") })
-}
-
 test "the whole report is the plain search's, for any root" (seed: u64) with scenarios {
   set_time_limit(120s)
   (trick, magic) = plain.any_trick_and_magic(seed, each(Float.all))
@@ -215,59 +166,4 @@ test "it's the plain search's with any constant of mine, too" (seed: u64) with s
   set_time_limit(120s)
   (trick, magic) = plain.any_trick_and_magic(seed, each(Float.all))
   with_tool(() => expect_plain_report(trick, [0, 1, 8, 30][seed % 4], magic))
-}
-
-test "with a radius of 0, the estimate is both the winner and the poorest" with scenarios {
-  with_tool(() => {
-    output = run_command("3 --radius 0").stdout
-    expect output.contains("1 constant: 1 fully scored, 0 dropped")
-    expect output.contains("Winner    0x54e0") and output.contains("Poorest   0x54e0")
-  })
-}
-
-test "a radius can't be negative" with scenarios {
-  with_tool(() => {
-    expect run_command("--radius -1") == CommandResult {
-      exit_code: 2,
-      stderr: "prospector: --radius: must be 0 or more (see --help)\n",
-    }
-  })
-}
-
-test "a root has to be a whole number from 1 up" with scenarios {
-  root = each("0", "-2", "1.5", "two", "99999999999999999999")
-  with_tool(() => {
-    result = run_command(root)
-    expect result.exit_code == 2 and result.stdout == "" and result.stderr.contains("ROOT")
-  })
-}
-
-const sample_words: List<Setting> = [
-  "--refine", "--radius", "--radius=5", "--", "0", "7", "007", "+7", "-7", "1_0", "", "x",
-  "--float", "half", "bfloat16", "Half", "9223372036854775807", "9223372036854775808",
-  "--mine", "0x5a00",
-]
-
-test "the quick reader agrees with the general parser on every short line that it accepts" {
-  var lines: List<List<Setting>> = [[]]
-  for _ in 0..=4 {
-    lines = lines.flat_map(words => {
-      if usual_options(words) is some(options) {
-        expect options == cli.parse<Options>("prospector", words.map(word => word[..]))
-      }
-
-      if words.size < 4 { sample_words.map(word => words + [word]) } else { [] }
-    })
-  }
-}
-
-expect usual_options(["3", "--refine", "--radius", "9", "--float", "half", "--mine", "0xA"])
-  == Options { root: 3, float: :half, radius: 9, refine: true, mine: Hex { magic: 10 } }
-
-test "other spellings still work, through the general parser" with scenarios {
-  with_tool(() => {
-    expect run_command("--radius=9 -- 3") == run_command("3 --radius 9")
-    expect run_command("--float=bfloat16") == run_command("--float bfloat16")
-    expect_saved_report("--radius=9 --float=half --mine=0x1 --mine=0x4F00 -- 3")
-  })
 }
