@@ -125,6 +125,9 @@ pub fn search(scorer: Scorer, range: Range, mine: u16? = none) -> Findings {
 
   claim every score in result.finishers { score.error <= result.poorest.error }
 
+  // The low end had no best to keep up with, so only the user's constant can be poorer.
+  claim result.poorest.magic == range.low or mine == result.poorest.magic
+
   // Nobody is told of a finite error by a winner that gives NaN or infinity for some input.
   claim if scorer.premises_hold() and result.winner.error.is_finite() {
     every input: u16 {
@@ -138,8 +141,7 @@ pub fn search(scorer: Scorer, range: Range, mine: u16? = none) -> Findings {
   claim terminates
   claim never panics except ["deep recursion"]
 
-  first = full_score(scorer, range.low)
-  var contest = Contest.new(scorer.trick, first)
+  var contest = Contest.new(scorer.trick, full_score(scorer, range.low))
 
   // It goes from the range's low end in long strides, and then fills the gaps with shorter and
   // shorter ones. In plain order, each constant up to the winner would beat the one before it, and
@@ -151,32 +153,42 @@ pub fn search(scorer: Scorer, range: Range, mine: u16? = none) -> Findings {
     contest.sweep(scorer, range, level)
   }
 
-  // Only the first candidate had no best to keep up with, so no finisher is poorer.
-  var findings = Findings {
-    winner: contest.winner,
-    poorest: first,
-    finishers: take contest.finishers,
-  }
-
   // The user's constant comes after the contest, so it plays no part in dropping the others.
-  if mine is some(magic) { findings.add_mine(scorer, magic) }
+  var finishers = take contest.finishers
+  own_score = if mine is some(magic) { score_once(edit finishers, scorer, magic) } else { none }
+  poorest = poorest_of(finishers)
+  findings = Findings { winner: contest.winner, poorest, finishers, mine: own_score }
   proof finishers_were_tried(findings, range)
   findings
 }
 
-// Scores the constant in full, unless that's been done.
-fn Findings.add_mine(edit self, scorer: Scorer, magic: u16) {
-  if @finishers.first_where(finisher => finisher.magic == magic) is some(finisher) {
-    @mine = finisher
-    return
+// Returns the constant's full score, and adds it to the finishers unless it's among them.
+fn score_once(edit finishers: List<Score>, scorer: Scorer, magic: u16) -> Score {
+  if finishers.first_where(finisher => finisher.magic == magic) is some(finisher) {
+    return finisher
   }
 
   score = full_score(scorer, magic)
-  @mine = score
-  @finishers.push(score)
-  if score.error > @poorest.error or (score.error == @poorest.error and magic < @poorest.magic) {
-    @poorest = score
+  finishers.push(score)
+  score
+}
+
+fn poorest_of(scores: [Score]) -> Score {
+  require not scores.is_empty()
+
+  // It has the greatest error, and is the lowest of any that tie.
+  claim scores.has(result)
+  claim every score in scores {
+    score.error < result.error or (score.error == result.error and score.magic >= result.magic)
   }
+
+  var poorest = scores[0]
+  for score in scores {
+    is_tie = score.error == poorest.error
+    if score.error > poorest.error or (is_tie and score.magic < poorest.magic) { poorest = score }
+  }
+
+  poorest
 }
 
 fn full_score(scorer: Scorer, magic: u16) -> Score {
@@ -253,7 +265,8 @@ fn Contest.new(trick: Trick, first: Score) -> Contest {
   }
 }
 
-// Until then, even a constant with answers of the wrong sign might keep up.
+// Constants are only dropped many at a time once the best error is under 100%. Until then, even one
+// with answers of the wrong sign might keep up.
 fn Contest.is_narrowing(self) -> Bool { @winner.error < 1.0 }
 
 fn Contest.first_survivor_from(self, magic: Int) -> Int? {
@@ -318,12 +331,12 @@ fn Contest.enter(edit self, scorer: Scorer, magic: u16) {
 
   match scorer.score(magic, @winner.error) {
     :dropped_at(input) => {
-      side = @suspect(scorer.trick, magic, input)
+      side = @update_suspect(scorer.trick, magic, input)
       proof survivors.miss_rules_out_its_side(scorer.trick, magic, input, @winner.error)
       @drop(magic, side)
     }
     :scored(score) => {
-      _ = @suspect(scorer.trick, magic, score.worst_input)
+      _ = @update_suspect(scorer.trick, magic, score.worst_input)
       @finishers.push(score)
       if score.error < @winner.error or magic < @winner.magic { @winner = score }
     }
@@ -331,7 +344,7 @@ fn Contest.enter(edit self, scorer: Scorer, magic: u16) {
 }
 
 // Makes the input the suspect for the side that the constant misses it on, and returns that side.
-fn Contest.suspect(edit self, trick: Trick, magic: u16, input: u16) -> Side {
+fn Contest.update_suspect(edit self, trick: Trick, magic: u16, input: u16) -> Side {
   suspect = Suspect.new(trick, input)
   side = suspect.miss(trick, magic).side
   if side is :too_large { @for_too_large = suspect } else { @for_too_small = suspect }
