@@ -94,7 +94,7 @@ pub spec fn Curve.is_uncut(self, left: Run, right: Run) -> Bool {
     and (left.quotient == right.quotient or @is_smooth(left, right))
 }
 
-// A premise of the proofs, which follows from the three facts above. test/audit.stet checks it.
+// README.md's premise 2, which follows from the three facts above. test/audit.stet checks it.
 pub spec fn Curve.runs_are_bounded(self) -> Bool {
   opaque
   every left: Run {
@@ -106,7 +106,10 @@ pub spec fn Curve.runs_are_bounded(self) -> Bool {
   }
 }
 
-pub spec fn Curve.premises_hold(self) -> Bool { @scales.fit(@trick.root) and @runs_are_bounded() }
+// README.md's premises 1 and 2 hold for this constant.
+pub spec fn Curve.bounds_are_sound(self) -> Bool {
+  @scales.fit(@trick.root) and @runs_are_bounded()
+}
 
 pub spec fn Curve.has_piece(self, piece: Piece) -> Bool {
   @has_quotient(piece.first)

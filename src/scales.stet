@@ -41,7 +41,7 @@ pub fn Scales.enclose(self, accurate: F64, low: F64, high: F64) -> Bool {
     and 1.0 - high * accurate < @tolerance
 }
 
-// A premise of the proofs, which can't follow `pow` or `exp2`. test/scales.stet checks it.
+// README.md's premise 1, since the prover can't follow `pow` or `exp2`. test/scales.stet checks it.
 pub spec fn Scales.fit(self, root: Root) -> Bool {
   opaque
   every low: u16 {

@@ -55,11 +55,12 @@ fn accurate_root_at(trick: Trick, at: Int) -> F64 {
   accurate_root(trick.float.decode(u16(trick.float.first_normal() + at)), trick.root)
 }
 
-// What the proofs take as given about the bounds. A root that's scored without them needs nothing.
-pub spec fn Scorer.premises_hold(self) -> Bool {
+// README.md's premises 1 and 2 hold for every constant. A root that's scored without bounds needs
+// neither.
+pub spec fn Scorer.scoring_is_sound(self) -> Bool {
   opaque
   @trick.root > largest_bounded_root or every magic: u16 {
-    Curve { trick: @trick, scales: @scales, magic }.premises_hold()
+    Curve { trick: @trick, scales: @scales, magic }.bounds_are_sound()
   }
 }
 
@@ -73,7 +74,7 @@ pub fn Scorer.score(self, magic: u16, limit: RelativeError) -> Outcome {
     :dropped_at(input) => @trick.float.is_normal(input) and true_error(@trick, magic, input) > limit
   }
 
-  claim if @premises_hold() and result is :scored(score) { is_true_score(@trick, score) }
+  claim if @scoring_is_sound() and result is :scored(score) { is_true_score(@trick, score) }
 
   claim terminates
   claim never panics except ["deep recursion"]
@@ -116,11 +117,11 @@ spec fn Trial.is_settled(self, first: Int, last: Int) -> Bool {
 
 // Those inputs are settled, if the bounds can be trusted.
 spec fn Trial.covers(self, first: Int, last: Int) -> Bool {
-  not @curve.premises_hold() or @is_settled(first, last)
+  not @curve.bounds_are_sound() or @is_settled(first, last)
 }
 
 spec fn Trial.covers_piece(self, piece: Piece) -> Bool {
-  not @curve.premises_hold() or every input: u16 {
+  not @curve.bounds_are_sound() or every input: u16 {
     if @float().is_normal(input) and piece.first <= input / @curve.trick.root <= piece.last {
       not @would_replace(@curve.error_at(input), input)
     }
@@ -170,7 +171,9 @@ fn Trial.try_pieces(edit self) {
   // The pieces settle every input up to here. Any after that come after an infinite error.
   spec end = pieces[pieces.size - 1].last
   prove every input: u16 {
-    if @curve.premises_hold() and @float().is_normal(input) and input / @curve.trick.root <= end {
+    if @curve.bounds_are_sound()
+        and @float().is_normal(input)
+        and input / @curve.trick.root <= end {
       not @would_replace(@curve.error_at(input), input)
     }
   } by {

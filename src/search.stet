@@ -85,18 +85,20 @@ spec fn adds_the_full_scores(scores: [Score], earlier: [Score]) -> Bool {
 
 // `mine` is the user's own constant, which needn't be in the range.
 pub fn search(scorer: Scorer, range: Range, mine: u16? = none) -> Findings {
+  // Some of these claims rest on README.md's three premises, which are only tested.
+  // `scoring_is_sound` stands for 1 and 2, and `dropping_is_sound` for 3 and a part of 1.
+
   // The winner is the one that trying every constant in full would pick.
-  // - The premises, here and below, are facts about floats that are only tested.
   claim range.low <= result.winner.magic <= range.high
   claim every rival: u16 {
-    if survivors.premises_hold(scorer.trick) and range.low <= rival <= range.high {
+    if survivors.dropping_is_sound(scorer.trick) and range.low <= rival <= range.high {
       cannot_beat(scorer.trick, rival, result.winner)
     }
   }
 
   // Each finisher's error is its true maximum, and is named at the lowest input that has it.
   claim every score in result.finishers {
-    if scorer.premises_hold() { is_true_score(scorer.trick, score) }
+    if scorer.scoring_is_sound() { is_true_score(scorer.trick, score) }
   }
 
   // The finishers are the constants that were fully scored, each once.
@@ -111,7 +113,7 @@ pub fn search(scorer: Scorer, range: Range, mine: u16? = none) -> Findings {
   claim result.finishers.size <= result.tried_count(range)
 
   // Nobody is shown that their own constant, from inside the range, beats the winner.
-  claim if scorer.premises_hold() and survivors.premises_hold(scorer.trick) {
+  claim if scorer.scoring_is_sound() and survivors.dropping_is_sound(scorer.trick) {
     if result.mine is some(score) and range.low <= score.magic <= range.high {
       result.winner.error <= score.error
     }
@@ -129,7 +131,7 @@ pub fn search(scorer: Scorer, range: Range, mine: u16? = none) -> Findings {
   claim result.poorest.magic == range.low or mine == result.poorest.magic
 
   // Nobody is told of a finite error by a winner that gives NaN or infinity for some input.
-  claim if scorer.premises_hold() and result.winner.error.is_finite() {
+  claim if scorer.scoring_is_sound() and result.winner.error.is_finite() {
     every input: u16 {
       if scorer.trick.float.is_normal(input) {
         scorer.trick.float.decode(scorer.trick.apply(result.winner.magic, input)).is_finite()
@@ -229,7 +231,7 @@ type Contest {
 
 spec fn Contest.has_true_scores(self, scorer: Scorer) -> Bool {
   opaque
-  not scorer.premises_hold() or every score in @finishers { is_true_score(scorer.trick, score) }
+  not scorer.scoring_is_sound() or every score in @finishers { is_true_score(scorer.trick, score) }
 }
 
 // No constant has been dropped without cause, and the suspects are inputs with their accurate
@@ -244,7 +246,7 @@ spec fn Contest.is_fair(self, trick: Trick) -> Bool {
 }
 
 spec fn Contest.has_beaten(self, trick: Trick, rival: u16) -> Bool {
-  not survivors.premises_hold(trick) or cannot_beat(trick, rival, @winner)
+  not survivors.dropping_is_sound(trick) or cannot_beat(trick, rival, @winner)
 }
 
 // Every constant before `next` has been dealt with, and no other has been scored.

@@ -62,8 +62,8 @@ pub spec fn side_of(trick: Trick, magic: u16, input: u16) -> Side {
 // Only an even root's step can turn a negative guess into a positive answer.
 pub fn can_flip(trick: Trick) -> Bool { trick.is_refined and trick.root % 2 == 0 }
 
-// A premise of the proofs, which can't follow `powi`: what `Side` and `can_flip` say is still true
-// after the Newton step. test/audit.stet checks it.
+// README.md's premise 3, since the prover can't follow `powi`: what `Side` and `can_flip` say is
+// still true after the Newton step. test/audit.stet checks it.
 spec fn step_keeps_sides(trick: Trick) -> Bool {
   opaque
   every magic: u16 {
@@ -79,8 +79,9 @@ spec fn step_keeps_sides(trick: Trick) -> Bool {
   }
 }
 
-// The first half is a part of `Scales.fit`.
-pub spec fn premises_hold(trick: Trick) -> Bool {
+// The accurate roots are in the range that README.md's premise 1 gives, and premise 3 holds if the
+// trick takes the Newton step.
+pub spec fn dropping_is_sound(trick: Trick) -> Bool {
   opaque
   (every input: u16 {
     if trick.float.is_normal(input) {
@@ -122,7 +123,7 @@ pub spec fn Survivors.is_fair(self, trick: Trick, best: F64) -> Bool {
     if @has(magic) {
       has_finite_guesses(trick, magic)
     } else {
-      not premises_hold(trick) or is_ruled_out(trick, magic, best)
+      not dropping_is_sound(trick) or is_ruled_out(trick, magic, best)
     }
   }
 }
@@ -130,7 +131,7 @@ pub spec fn Survivors.is_fair(self, trick: Trick, best: F64) -> Bool {
 pub fn Survivors.new(trick: Trick) -> Survivors {
   claim result.is_fair(trick, F64.infinity()) by {
     prove every magic: u16 {
-      if premises_hold(trick) and not result.has(magic) {
+      if dropping_is_sound(trick) and not result.has(magic) {
         is_ruled_out(trick, magic, F64.infinity())
       }
     } by {

@@ -5,7 +5,7 @@ pub proof fn miss_rules_out_its_side(trick: Trick, magic: u16, input: u16, best:
 
   spec side = side_of(trick, magic, input)
   claim every other: u16 {
-    if premises_hold(trick)
+    if dropping_is_sound(trick)
         and has_finite_guesses(trick, magic)
         and has_finite_guesses(trick, other)
         and side.has(other, magic) {
@@ -17,7 +17,7 @@ pub proof fn miss_rules_out_its_side(trick: Trick, magic: u16, input: u16, best:
 }
 
 proof fn sides_hold(trick: Trick, magic: u16, other: u16, input: u16) {
-  require premises_hold(trick), trick.float.is_normal(input)
+  require dropping_is_sound(trick), trick.float.is_normal(input)
   require side_of(trick, magic, input).has(trick.guess(other, input), trick.guess(magic, input))
   claim true_error(trick, other, input) >= true_error(trick, magic, input)
     or true_error(trick, other, input) >= 1.0
@@ -40,7 +40,7 @@ proof fn sides_hold(trick: Trick, magic: u16, other: u16, input: u16) {
 proof fn wild_guess_is_wholly_wrong(trick: Trick, magic: u16, input: u16) {
   spec guess = trick.guess(magic, input)
 
-  require premises_hold(trick), trick.float.is_normal(input)
+  require dropping_is_sound(trick), trick.float.is_normal(input)
   require (guess & ~sign_bit) > trick.float.last_normal()
     or (guess >= sign_bit and not can_flip(trick))
 
@@ -69,7 +69,7 @@ proof fn step_keeps_nonsense(y: F64, power: F64, x: F64, root: Root) {
 }
 
 proof fn outsider_is_ruled_out(trick: Trick, magic: u16) {
-  require premises_hold(trick)
+  require dropping_is_sound(trick)
   require not has_finite_guesses(trick, magic) or (magic >= sign_bit and not can_flip(trick))
   claim is_ruled_out(trick, magic, F64.infinity())
 
