@@ -238,10 +238,10 @@ pub fn Curve.bound_over_runs(self, left: Run, right: Run) -> F64 {
   // For an even root, the step keeps a ratio of -1, whose error of 2 is a peak, and it flips the
   // sign of one that's far below that. Any other answer that's positive is at most the accurate
   // root, and at most twice its guess.
-  can_flip = left.guess < 0.0 and @trick.root % 2 == 0
-  error = @padded(if can_flip { larger(at_ends, 2.0) } else { at_ends })
+  is_negative_for_even_root = left.guess < 0.0 and @trick.root % 2 == 0
+  error = @padded(if is_negative_for_even_root { larger(at_ends, 2.0) } else { at_ends })
   largest_root = 1.0 / left.first_scale
-  largest_answer = if can_flip {
+  largest_answer = if is_negative_for_even_root {
     (error + 1.0) * largest_root
   } else {
     larger((error - 1.0) * largest_root, smaller(largest_root, 2.0 * left.guess.abs()))

@@ -30,11 +30,13 @@ pub spec fn is_true_score(trick: Trick, score: Score) -> Bool {
 // Above this, all the accurate roots are so close to 1 that no bound can tell the inputs apart.
 const largest_bounded_root = 1 << 46
 
-// `accurate_roots` is only filled in for a root above that, where every input has to be measured.
+fn measures_every_input(trick: Trick) -> Bool { trick.root > largest_bounded_root }
+
+// `accurate_roots` is only filled in if every input has to be measured.
 pub type Scorer { pub readonly trick: Trick, scales: Scales, accurate_roots: List<F64> }
   claim identical(@scales, Scales.new(@trick.float, @trick.root))
   claim @accurate_roots.size
-    == if @trick.root > largest_bounded_root { @trick.float.normal_count() } else { 0 }
+    == if measures_every_input(@trick) { @trick.float.normal_count() } else { 0 }
   claim every at in 0..@accurate_roots.size {
     identical(@accurate_roots[at], accurate_root_at(@trick, at))
   }
@@ -42,7 +44,7 @@ pub type Scorer { pub readonly trick: Trick, scales: Scales, accurate_roots: Lis
 pub fn Scorer.new(trick: Trick) -> Scorer {
   claim result.trick == trick
 
-  count = if trick.root > largest_bounded_root { trick.float.normal_count() } else { 0 }
+  count = if measures_every_input(trick) { trick.float.normal_count() } else { 0 }
   accurate_roots = List.filled_by(count, at => accurate_root_at(trick, at))
 
   Scorer { trick, scales: Scales.new(trick.float, trick.root), accurate_roots }
@@ -59,7 +61,7 @@ fn accurate_root_at(trick: Trick, at: Int) -> F64 {
 // neither.
 pub spec fn Scorer.scoring_is_sound(self) -> Bool {
   opaque
-  @trick.root > largest_bounded_root or every magic: u16 {
+  measures_every_input(@trick) or every magic: u16 {
     Curve { trick: @trick, scales: @scales, magic }.bounds_are_sound()
   }
 }
@@ -81,7 +83,7 @@ pub fn Scorer.score(self, magic: u16, limit: RelativeError) -> Outcome {
 
   curve = Curve { trick: @trick, scales: @scales, magic }
   var trial = Trial { curve, limit, worst_error: 0.0, worst_input: @trick.float.last_normal() }
-  if @accurate_roots.is_empty() { trial.try_pieces() } else { trial.try_each(@accurate_roots) }
+  if measures_every_input(@trick) { trial.try_each(@accurate_roots) } else { trial.try_pieces() }
   if trial.worst_error > limit { return :dropped_at(trial.worst_input) }
   :scored(Score { magic, error: trial.worst_error, worst_input: trial.worst_input })
 }
