@@ -1,6 +1,7 @@
 // Tries every constant on every input, for the float and each of the roots on the command line.
 // That takes two billion answers for each trick, so it's a program, which is optimized, and not a
 // test. With no arguments, it tries a sample of the constants for many tricks, in every float.
+// With the argument `all`, it tries them all for 20 roots in each float, which takes hours.
 import error
 import parallel
 import /src/bounds { Curve, Run }
@@ -16,14 +17,21 @@ const constant_count = 65_536
 // A prime, so that the sample falls at all positions in an octave.
 const sample_stride = 251
 
-// These include the roots at which a run first fills an octave, and first holds every input.
-fn sampled_roots(float: Float) -> List<Root> {
+// The roots around those at which a run first fills an octave, and first holds every input.
+fn edge_roots(float: Float) -> List<Root> {
   (octave, last) = (float.octave(), Int(float.last_normal()))
-  var roots: List<Root> = [1, 2, 3, 4, 5, 7, 10, 33, 100, 127, 128, 1000, 5000, 100_000]
-  for root in [octave - 1, octave, octave + 1, last, last + 1, 1 << 30, 1 << 46] {
-    roots.push_unique(root)
-  }
+  [octave - 1, octave, octave + 1, last, last + 1]
+}
 
+fn sampled_roots(float: Float) -> List<Root> {
+  var roots: List<Root> = [1, 2, 3, 4, 5, 7, 10, 33, 100, 127, 128, 1000, 5000, 100_000]
+  for root in edge_roots(float) + [1 << 30, 1 << 46] { roots.push_unique(root) }
+  roots
+}
+
+fn fully_audited_roots(float: Float) -> List<Root> {
+  var roots: List<Root> = [1, 2, 3, 4, 5, 6, 7, 8, 9, 10, 11, 12, 100, 1000, 100_000]
+  roots.append(edge_roots(float))
   roots
 }
 
@@ -31,12 +39,26 @@ pub type Audit { trick: Trick, scales: Scales, scorer: Scorer, accurate_roots: L
 
 fn main() {
   name = Env.args().first() else return check_samples()
+  if name == "all" { return check_all_roots() }
   float = Float.from_name(name) else fail error.other("the first argument names a float")
   for word in Env.args()[1..] {
     number = word.to_int() else fail error.other("a root is a whole number")
     root = Root.of(number) else fail error.other("a root is 1 or more")
-    for is_refined in [false, true] { Audit.new(Trick { root, is_refined, float }).check_all() }
+    check_root(float, root)
   }
+}
+
+fn check_all_roots() {
+  for float in Float.all {
+    for root in fully_audited_roots(float) {
+      check_root(float, root)
+      Log.line("{float.name} passed for a root of {root}")
+    }
+  }
+}
+
+fn check_root(float: Float, root: Root) {
+  for is_refined in [false, true] { Audit.new(Trick { root, is_refined, float }).check_all() }
 }
 
 fn check_samples() {
